@@ -1,0 +1,25 @@
+import random
+
+fn sample(author: Str, serial: Int, time: Int) -> Edit {
+  Edit { id: EditId { author, serial }, time, change: :add("{author}/{serial}", "Tom") }
+}
+
+fn history_of(items: [Edit]) -> History {
+  var history = History()
+  for item in items { history.add(item) }
+  history
+}
+
+test "edits are ranked by time, and then by author, however they arrive" (seed: Int) {
+  ranked = [sample("ann", 1, 1), sample("bo", 1, 1), sample("bo", 2, 2), sample("ann", 2, 3)]
+  var arrivals: List<Edit> = ranked[..] + ranked[..], rng = random.new(seed)
+  rng.shuffle(edit arrivals)
+  expect history_of(arrivals).edits == ranked[..]
+}
+
+test "a new edit takes its author's next number, and ranks after all that the author has seen" {
+  history = history_of([sample("ann", 1, 1), sample("bo", 1, 7)])
+  expect history.next_edit("ann", :add("ann/2", "Tom")) == sample("ann", 2, 8)
+  expect history.next_edit("cy", :add("cy/1", "Tom")) == sample("cy", 1, 8)
+  expect History().next_edit("cy", :add("cy/1", "Tom")) == sample("cy", 1, 1)
+}
