@@ -1,0 +1,247 @@
+// The links and merges that are in effect, as a graph of numbered entries that never has a loop.
+//
+// A link is one step, from parent to child, and a merge is a step each way. Someone would be their
+// own ancestor if steps led from an entry back to itself, and at least one of them was a link.
+
+pub type Bond = parent_of | same_as
+
+// `cause` is the caller's number for the edit behind this step.
+pub data Step { from: Size, to: Size, bond: Bond, cause: Size }
+
+pub fn Step.reversed(self) -> Step { Step { ..self, from: @to, to: @from } }
+
+// The proof that there's no loop gives each entry a generation, which is the same across a merge
+// and rises along a link. The program never works these out.
+pub spec data Generation { number: Int }
+
+spec fn fits(step: Step, generations: [Generation]) -> Bool {
+  step.from < generations.size and step.to < generations.size and match step.bond {
+    :parent_of => generations[step.from].number < generations[step.to].number
+    :same_as => generations[step.from].number == generations[step.to].number
+  }
+}
+
+pub type Lineage {
+  pub readonly steps_from: List<List<Step>>,
+  generations: ProofOnly<List<Generation>>,
+}
+  claim @generations.size == @steps_from.size
+  claim every from, steps in @steps_from {
+    every step in steps { step.from == from and fits(step, @generations) }
+  }
+  claim every steps in @steps_from {
+    every step in steps {
+      step.bond == :parent_of or holds(@steps_from, step.reversed())
+    }
+  }
+
+pub spec fn holds(steps_from: [List<Step>], step: Step) -> Bool {
+  step.from < steps_from.size and steps_from[step.from].has(step)
+}
+
+// Whether these steps are all in the graph, and lead from `start` to `end`.
+pub spec fn is_path(steps_from: [List<Step>], path: [Step], start: Int, end: Int) -> Bool {
+  (every step in path { holds(steps_from, step) })
+    and (every at in 1..path.size { path[at - 1].to == path[at].from })
+    and if path.size == 0 {
+      start == end
+    } else {
+      path[0].from == start and path[path.size - 1].to == end
+    }
+}
+
+pub fn Lineage.new(entry_count: Size) -> Lineage {
+  claim result.steps_from.size == entry_count
+  claim every steps in result.steps_from { steps.is_empty() }
+
+  Lineage {
+    steps_from: List.filled(entry_count, List<Step>()),
+    generations: proof_only(range_list(0, entry_count).map(_ => Generation { number: 0 })),
+  }
+}
+
+// Whether no step leads out of these entries.
+spec fn is_closed(steps_from: [List<Step>], entries: [Size]) -> Bool {
+  every entry in entries {
+    entry < steps_from.size and every step in steps_from[entry] { entries.has(step.to) }
+  }
+}
+
+type Search = found(path: List<Step>) | missed(reached: List<Size>)
+
+// Looks for a shortest path, so that a loop's explanation is short.
+fn Lineage.search(self, start: Size, goal: Size) -> Search {
+  require start < @steps_from.size
+  claim match result {
+    :found(path) => is_path(@steps_from, path, start, goal)
+    :missed(reached) =>
+      reached.has(start) and not reached.has(goal) and is_closed(@steps_from, reached)
+  }
+
+  var reached: List<Size> = [start], came_by = Map<Size, Step>(), done: Size = 0
+  while done < reached.size {
+    invariant done <= reached.size and reached.has(start) and not reached[..done].has(goal)
+    invariant every entry in reached { entry < @steps_from.size }
+    invariant every entry, step in came_by {
+      step.to == entry and holds(@steps_from, step) and reached.has(entry)
+    }
+
+    invariant every at in 0..done {
+      every step in @steps_from[reached[at]] { reached.has(step.to) }
+    }
+
+    here = reached[done]
+    if here == goal { return :found(@retrace(came_by, start, goal)) }
+    for index, step in @steps_from[here] {
+      invariant done < reached.size
+        and reached[done] == here
+        and reached.has(start)
+        and not reached[..done].has(goal)
+      invariant every entry in reached { entry < @steps_from.size }
+      invariant every entry, last in came_by {
+        last.to == entry and holds(@steps_from, last) and reached.has(entry)
+      }
+
+      invariant every at in 0..done {
+        every next in @steps_from[reached[at]] { reached.has(next.to) }
+      }
+
+      invariant every next in @steps_from[here][..index] { reached.has(next.to) }
+
+      if step.to != start and not came_by.has(step.to) {
+        came_by[step.to] = step
+        reached.push(step.to)
+      }
+    }
+
+    done += 1
+  }
+
+  :missed(reached)
+}
+
+fn Lineage.retrace(self, came_by: Map<Size, Step>, start: Size, goal: Size) -> List<Step> {
+  proved require every entry, step in came_by { step.to == entry and holds(@steps_from, step) }
+  claim is_path(@steps_from, result, start, goal)
+
+  var backward = List<Step>(), here = goal
+  while here != start {
+    invariant every step in backward { holds(@steps_from, step) }
+    invariant every at in 1..backward.size { backward[at].to == backward[at - 1].from }
+    invariant if backward.is_empty() {
+      here == goal
+    } else {
+      backward[0].to == goal and backward[backward.size - 1].from == here
+    }
+
+    step = came_by.get(here) else panic("the search came to each entry by a step")
+    backward.push(step)
+    here = step.from
+  }
+
+  backward.reversed()
+}
+
+// Moves these entries to later generations. If no step leads out of them, every step still fits.
+spec fn shifted(generations: [Generation], entries: [Size], amount: Int) -> [Generation] {
+  claim result.size == generations.size
+  claim every at in 0..generations.size {
+    result[at].number
+      == generations[at].number + if any entry in entries { entry == at } { amount } else { 0 }
+  }
+
+  range_list(0, generations.size).map(at => Generation {
+    number: generations[at].number + if any entry in entries { entry == at } { amount } else { 0 },
+  })
+}
+
+proof fn shift_fits(lineage: Lineage, entries: [Size], amount: Int) {
+  require is_closed(lineage.steps_from, entries), amount >= 0
+  claim every steps in lineage.steps_from {
+    every step in steps { fits(step, shifted(lineage.generations, entries, amount)) }
+  }
+}
+
+proof fn path_descends(lineage: Lineage, path: [Step], start: Int, end: Int) {
+  require is_path(lineage.steps_from, path, start, end), 0 <= start < lineage.steps_from.size
+  claim 0 <= end < lineage.steps_from.size
+  claim if any step in path { step.bond == :parent_of } {
+    lineage.generations[start].number < lineage.generations[end].number
+  } else {
+    lineage.generations[start].number == lineage.generations[end].number
+  }
+
+  if path.size > 0 {
+    path_descends(lineage, path[..path.size - 1], start, path[path.size - 1].from)
+  }
+}
+
+// Whether `ring` starts with a step of the new link or merge, comes back by steps that are in the
+// graph, and passes from a parent to a child on the way.
+pub spec fn closes_loop(steps_from: [List<Step>], tie: Step, ring: [Step]) -> Bool {
+  ring.size > 0
+    and (ring[0] == tie or tie.bond == :same_as and ring[0] == tie.reversed())
+    and is_path(steps_from, ring[1..], ring[0].to, ring[0].from)
+    and any step in ring { step.bond == :parent_of }
+}
+
+// Adds a link or a merge. If that would close a loop, it changes nothing, and returns the loop.
+pub fn Lineage.add(edit self, tie: Step) -> List<Step>? {
+  require tie.from < @steps_from.size, tie.to < @steps_from.size
+  claim @steps_from.size == old @steps_from.size
+  claim if result is some(ring) {
+    closes_loop(@steps_from, tie, ring) and @steps_from == old @steps_from
+  }
+
+  claim if result is none {
+    every step: Step {
+      holds(@steps_from, step)
+        == (holds(old @steps_from, step)
+          or step == tie
+          or tie.bond == :same_as and step == tie.reversed())
+    }
+  }
+
+  match tie.bond {
+    :parent_of => @add_link(tie)
+    :same_as => @add_merge(tie)
+  }
+}
+
+fn Lineage.add_link(edit self, link: Step) -> List<Step>? {
+  require link.from < @steps_from.size, link.to < @steps_from.size, link.bond == :parent_of
+
+  match @search(link.to, link.from) {
+    :found(path) => return [link] + path
+    :missed(descendants) => {
+      spec amount = max(@generations[link.from].number + 1 - @generations[link.to].number, 0)
+      proof shift_fits(self, descendants, amount)
+      @generations = proof_only(shifted(@generations, descendants, amount))
+    }
+  }
+
+  @steps_from[link.from].push(link)
+  none
+}
+
+fn Lineage.add_merge(edit self, merge: Step) -> List<Step>? {
+  require merge.from < @steps_from.size, merge.to < @steps_from.size, merge.bond == :same_as
+
+  for step in [merge, merge.reversed()] {
+    match @search(step.to, step.from) {
+      :found(path) => {
+        if path.any(each => each.bond == :parent_of) { return [step] + path }
+        proof path_descends(self, path, step.to, step.from)
+      }
+      :missed(descendants) => {
+        spec amount = max(@generations[step.from].number - @generations[step.to].number, 0)
+        proof shift_fits(self, descendants, amount)
+        @generations = proof_only(shifted(@generations, descendants, amount))
+      }
+    }
+  }
+
+  @steps_from[merge.from].push(merge)
+  @steps_from[merge.to].push(merge.reversed())
+  none
+}
