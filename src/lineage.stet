@@ -245,3 +245,110 @@ fn Lineage.add_merge(edit self, merge: Step) -> List<Step>? {
   @steps_from[merge.to].push(merge.reversed())
   none
 }
+
+// The graph once merged entries count as one person. People are numbered in order of their first
+// entries. `person_of` has an item for each entry, and `parents` has one for each person.
+pub data Kinship { person_of: List<Size>, parents: List<List<Size>> }
+
+// Whether each person in `line` is a parent of the one before.
+pub spec fn is_line_of_ancestors(parents: [List<Size>], line: [Size]) -> Bool {
+  (every person in line { person < parents.size })
+    and every at in 1..line.size { parents[line[at - 1]].has(line[at]) }
+}
+
+pub spec fn nobody_is_own_ancestor(parents: [List<Size>]) -> Bool {
+  every line: List<Size> {
+    if line.size > 1 and is_line_of_ancestors(parents, line) { line[0] != line[line.size - 1] }
+  }
+}
+
+pub fn Lineage.kinship(self) -> Kinship {
+  claim result.person_of.size == @steps_from.size
+  claim nobody_is_own_ancestor(result.parents)
+
+  (person_of, first_entries) = @find_people()
+  spec generations = first_entries.map(entry => @generations[entry])
+  var parents = List.filled(first_entries.size, List<Size>())
+  for steps in @steps_from {
+    invariant parents_come_first(parents, generations)
+
+    for step in steps {
+      invariant parents_come_first(parents, generations)
+
+      if step.bond == :parent_of {
+        _ = parents[person_of[step.to]].push_unique(person_of[step.from])
+      }
+    }
+  }
+
+  prove every line: List<Size> {
+    if line.size > 1 and is_line_of_ancestors(parents, line) { line[0] != line[line.size - 1] }
+  } by {
+    ancestors_come_first(parents, generations, line)
+  }
+
+  Kinship { person_of, parents }
+}
+
+spec fn parents_come_first(parents: [List<Size>], generations: [Generation]) -> Bool {
+  parents.size == generations.size and every child in 0..parents.size {
+    every parent in parents[child] {
+      parent < parents.size and generations[parent].number < generations[child].number
+    }
+  }
+}
+
+proof fn ancestors_come_first(parents: [List<Size>], generations: [Generation], line: [Size]) {
+  require parents_come_first(parents, generations),
+    line.size > 1,
+    is_line_of_ancestors(parents, line)
+  claim generations[line[line.size - 1]].number < generations[line[0]].number
+
+  if line.size > 2 {
+    ancestors_come_first(parents, generations, line[..line.size - 1])
+  }
+}
+
+// Whether each entry that has been given to a person is in the generation of that person's first.
+spec fn Lineage.is_level(self, person_of: [Size?], first_entries: [Size]) -> Bool {
+  person_of.size == @generations.size
+    and (every first in first_entries { first < person_of.size })
+    and every entry in 0..person_of.size {
+      if person_of[entry] is some(person) {
+        person < first_entries.size
+          and @generations[first_entries[person]].number == @generations[entry].number
+      }
+    }
+}
+
+// Returns the person that each entry belongs to, and the first entry of each person.
+fn Lineage.find_people(self) -> (List<Size>, List<Size>) {
+  claim @is_level(result.0.map(person => some(person)), result.1)
+
+  var person_of = List<Size?>.filled(@steps_from.size, none), first_entries = List<Size>()
+  for first in 0..@steps_from.size {
+    invariant @is_level(person_of, first_entries)
+
+    if person_of[first] is not none { continue }
+    person = first_entries.size
+    first_entries.push(first)
+    person_of[first] = person
+    var pending: List<Size> = [first]
+    while pending.pop() is some(here) {
+      invariant @is_level(person_of, first_entries)
+      invariant every entry in pending { entry < person_of.size and person_of[entry] == person }
+
+      for step in @steps_from[here] {
+        invariant @is_level(person_of, first_entries) and person_of[here] == person
+        invariant every entry in pending { entry < person_of.size and person_of[entry] == person }
+
+        if step.bond == :same_as and person_of[step.to] is none {
+          person_of[step.to] = person
+          pending.push(step.to)
+        }
+      }
+    }
+  }
+
+  (person_of.map(person => person else panic("the loop gave every entry a person")), first_entries)
+}

@@ -35,3 +35,9 @@ test "shared ancestors, repeats and rings of merges aren't loops" {
   _ = lineage_of([link(0, 1), link(0, 2), link(1, 3), link(2, 3), link(0, 3), link(0, 3)])
   _ = lineage_of([merge(0, 1), merge(1, 2), merge(2, 0), merge(0, 1), merge(3, 3)])
 }
+
+test "merged entries are one person, with the parents and children of each" {
+  lineage = lineage_of([link(0, 1), link(2, 3), link(0, 3), merge(3, 1), link(4, 5), merge(4, 3)])
+  expect lineage.kinship()
+    == Kinship { person_of: [0, 1, 2, 1, 1, 3], parents: [[], [0, 2], [], [1]] }
+}
