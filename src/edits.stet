@@ -20,6 +20,29 @@ pub type Change =
   | link(parent: Entry, child: Entry)
   | merge(first: Entry, second: Entry)
 
+// Whether every entry that the change needs passes the test.
+pub fn Change.names_only(self, is_known: fn(Entry) -> Bool) -> Bool {
+  match self {
+    :add(_, _) => true
+    :set(entry, _, _) => is_known(entry)
+    :link(a, b) | :merge(a, b) => is_known(a) and is_known(b)
+  }
+}
+
+// A name is a detail like any other, apart from being given when an entry is added.
+pub const name_field = "name"
+
+pub data Assignment { entry: Str, field: Str, value: Str }
+
+// The detail that the change gives to an entry, if it gives one.
+pub fn Change.assignment(self) -> Assignment? {
+  match self {
+    :add(entry, name) => Assignment { entry, field: name_field, value: name }
+    :set(entry, field, value) => Assignment { entry, field, value }
+    :link(_, _) | :merge(_, _) => none
+  }
+}
+
 // `time` is a Lamport clock: it's above the time of every edit that the author held.
 pub data Edit { id: EditId, time: Int, change: Change }
 

@@ -1,0 +1,29 @@
+// Helpers for writing a history by hand.
+import ./edits { Change, EditId }
+import ./history { History }
+
+pub fn id(author: Str, serial: Int) -> EditId { EditId { author, serial } }
+
+// The history after the author has made these changes.
+pub fn after(before: History, author: Str, changes: [Change]) -> History {
+  var history = before
+  for change in changes { history.add(history.next_edit(author, change)) }
+  history
+}
+
+pub fn combined(a: History, b: History) -> History {
+  var history = a
+  for item in b.edits { history.add(item) }
+  history
+}
+
+// Four entries, a to d, which are named A to D. Gran added them, so Ann's and Bo's edits start
+// at 1.
+pub fn four_people() -> History {
+  after(History(), "gran", [:add("a", "A"), :add("b", "B"), :add("c", "C"), :add("d", "D")])
+}
+
+// Ann and Bo start from the four people, make these changes offline, and then exchange them.
+pub fn concurrently(by_ann: [Change], by_bo: [Change]) -> History {
+  combined(after(four_people(), "ann", by_ann), after(four_people(), "bo", by_bo))
+}
