@@ -19,11 +19,22 @@ pub type Change =
   | set(entry: Entry, field: Text, value: Text)  // An empty value erases the detail.
   | link(parent: Entry, child: Entry)
   | merge(first: Entry, second: Entry)
+  | unlink(parent: Entry, child: Entry, links: List<EditId>)
+  | separate(first: Entry, second: Entry, merges: List<EditId>)
+
+// The edits that an unlink or a separation withdraws. It lists them, so that it can't withdraw one
+// that its author hadn't seen. Its two entries are only there to describe it.
+pub fn Change.withdraws(self) -> [EditId] {
+  match self {
+    :unlink(_, _, targets) | :separate(_, _, targets) => targets
+    :add(_, _) | :set(_, _, _) | :link(_, _) | :merge(_, _) => []
+  }
+}
 
 // Whether every entry that the change needs passes the test.
 pub fn Change.names_only(self, is_known: fn(Entry) -> Bool) -> Bool {
   match self {
-    :add(_, _) => true
+    :add(_, _) | :unlink(_, _, _) | :separate(_, _, _) => true
     :set(entry, _, _) => is_known(entry)
     :link(a, b) | :merge(a, b) => is_known(a) and is_known(b)
   }
@@ -39,7 +50,7 @@ pub fn Change.assignment(self) -> Assignment? {
   match self {
     :add(entry, name) => Assignment { entry, field: name_field, value: name }
     :set(entry, field, value) => Assignment { entry, field, value }
-    :link(_, _) | :merge(_, _) => none
+    :link(_, _) | :merge(_, _) | :unlink(_, _, _) | :separate(_, _, _) => none
   }
 }
 

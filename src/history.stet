@@ -53,6 +53,82 @@ pub fn History.next_edit(self, author: Relative, change: Change) -> Edit {
   Edit { id: EditId { author, serial: last_serial + 1 }, time: last_time + 1, change }
 }
 
+// For each edit that has been withdrawn, an unlink or a separation that withdrew it.
+pub fn History.withdrawals(self) -> Map<EditId, EditId> {
+  claim every id: EditId {
+    result.has(id) == any item in @edits { item.change.withdraws().has(id) }
+  }
+
+  var withdrawals = Map<EditId, EditId>()
+  for at, item in @edits {
+    invariant every id: EditId {
+      withdrawals.has(id) == any done in @edits[..at] { done.change.withdraws().has(id) }
+    }
+
+    for index, target in item.change.withdraws() {
+      invariant every id: EditId {
+        withdrawals.has(id)
+          == (item.change.withdraws()[..index].has(id)
+            or any done in @edits[..at] { done.change.withdraws().has(id) })
+      }
+
+      withdrawals[target] = item.id
+    }
+  }
+
+  withdrawals
+}
+
+pub spec fn stands(all: [Edit], item: Edit) -> Bool {
+  item.change.withdraws().is_empty()
+    and every other in all { not other.change.withdraws().has(item.id) }
+}
+
+// The edits that are left once the withdrawals and their targets have canceled out.
+pub fn History.standing(self) -> List<Edit> {
+  claim result == @edits.filter(item => stands(@edits, item))
+
+  withdrawals = @withdrawals()
+  @edits.filter(item => item.change.withdraws().is_empty() and not withdrawals.has(item.id))
+}
+
+// Taking a withdrawal and its targets out of a history leaves the same edits standing.
+pub proof fn withdrawn_edits_leave_no_trace(all: [Edit], rest: [Edit], undo: Edit) {
+  require all.has(undo), not undo.change.withdraws().is_empty()
+  require every item in all {
+    if undo.change.withdraws().has(item.id) { item.change.withdraws().is_empty() }
+  }
+
+  require rest == all.filter(item => item != undo and not undo.change.withdraws().has(item.id))
+  claim all.filter(item => stands(all, item)) == rest.filter(item => stands(rest, item))
+
+  prove every item in all {
+    stands(all, item)
+      == (item != undo and not undo.change.withdraws().has(item.id) and stands(rest, item))
+  }
+
+  filters_combine(
+    all,
+    item => item != undo and not undo.change.withdraws().has(item.id),
+    item => stands(rest, item),
+    item => stands(all, item),
+  )
+}
+
+proof fn filters_combine(
+  items: [Edit],
+  first: fn(Edit) -> Bool,
+  second: fn(Edit) -> Bool,
+  both: fn(Edit) -> Bool,
+) {
+  require every item in items { both(item) == (first(item) and second(item)) }
+  claim items.filter(first).filter(second) == items.filter(both)
+
+  if items.size > 0 {
+    filters_combine(items[..items.size - 1], first, second, both)
+  }
+}
+
 // Two histories that hold the same edits can't be told apart, however they came by them.
 pub proof fn arrival_order_is_forgotten(a: History, b: History) {
   require every item in a.edits { b.edits.has(item) }

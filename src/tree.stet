@@ -24,7 +24,7 @@ pub type Tree {
 }
   claim nobody_is_own_ancestor(@people.map(person => person.parents))
 
-pub fn Tree.of(history: History) -> Tree { build(history.edits) }
+pub fn Tree.of(history: History) -> Tree { build(history.standing()) }
 
 // Copies that hold the same edits show the same tree, set aside the same edits and give the same
 // reasons.
@@ -34,6 +34,26 @@ pub proof fn same_edits_show_same_tree(a: History, b: History) {
   claim identical(Tree.of(a), Tree.of(b))
 
   history.arrival_order_is_forgotten(a, b)
+}
+
+// After a separation, the tree is just what it would be if the merges that it withdraws had never
+// been made, whatever other edits rank before, between or after them.
+pub proof fn separation_undoes_merges(separated: History, never_merged: History, separation: Edit) {
+  require separated.edits.has(separation), separation.change is :separate(_, _, _)
+  require not separation.change.withdraws().is_empty()
+  require every item in separated.edits {
+    if separation.change.withdraws().has(item.id) { item.change is :merge(_, _) }
+  }
+
+  require never_merged.edits == separated.edits.filter(
+    item => item != separation and not separation.change.withdraws().has(item.id)
+  )
+  claim if Tree.of(separated) returns after and Tree.of(never_merged) returns before {
+    identical(after, before)
+  }
+
+  history.withdrawn_edits_leave_no_trace(separated.edits, never_merged.edits, separation)
+  prove separated.standing() == never_merged.standing()
 }
 
 fn build(ranked: [Edit]) -> Tree {
@@ -95,7 +115,7 @@ fn tie_of(item: Edit, cause: Size, numbers: Map<Entry, Size>) -> Step? {
       bond: :same_as,
       cause,
     }
-    :add(_, _) | :set(_, _, _) => none
+    :add(_, _) | :set(_, _, _) | :unlink(_, _, _) | :separate(_, _, _) => none
   }
 }
 

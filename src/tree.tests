@@ -64,3 +64,39 @@ test "an edit waits until the entries that it names have arrived" {
   expect tree.waiting.is_empty()
   expect tree.parents_of("a") == ["b"] and tree.detail_of("b", "born") == "1850"
 }
+
+test "separated entries have their own details and links, and the changes that named them" {
+  merged = concurrently(
+    [:set("a", "born", "1901"), :link("c", "a"), :merge("a", "b"), :set("a", "home", "York")],
+    [:set("b", "born", "1902"), :link("b", "d")],
+  )
+  expect Tree.of(merged).detail_of("a", "born") == "1902"
+
+  tree = Tree.of(after(merged, "bo", [:separate("a", "b", [id("ann", 3)])]))
+  expect tree.detail_of("a", "born") == "1901" and tree.detail_of("b", "born") == "1902"
+  expect tree.detail_of("a", "home") == "York" and tree.detail_of("b", "home") == ""
+  expect tree.parents_of("a") == ["c"] and tree.parents_of("b").is_empty()
+  expect tree.parents_of("d") == ["b"]
+}
+
+test "a separation gives back a link that the merge had set aside" {
+  merged = concurrently([:merge("a", "b")], [:link("a", "b")])
+  expect Tree.of(merged).set_aside.map(aside => aside.id) == [id("bo", 1)]
+
+  tree = Tree.of(after(merged, "ann", [:separate("a", "b", [id("ann", 1)])]))
+  expect tree.set_aside.is_empty() and tree.parents_of("b") == ["a"]
+}
+
+test "a link that has been removed sets nothing aside" {
+  tree =
+    Tree.of(concurrently([:link("a", "b"), :unlink("a", "b", [id("ann", 1)])], [:link("b", "a")]))
+  expect tree.set_aside.is_empty()
+  expect tree.parents_of("a") == ["b"] and tree.parents_of("b").is_empty()
+}
+
+test "a separation leaves a merge that its author hadn't seen" {
+  tree = Tree.of(
+    concurrently([:merge("a", "b"), :separate("a", "b", [id("ann", 1)])], [:merge("b", "a")])
+  )
+  expect tree.people[0].entries == ["a", "b"]
+}
