@@ -1,0 +1,218 @@
+// Compares the tree with a slow, plain model of the rules, on histories that three relatives make
+// by editing a few entries and passing single edits to each other in any order.
+import random
+import ./edits { Edit, EditId }
+import ./history { History }
+import ./requests { Request, edit_for }
+import ./tree { Fact, Tree }
+
+const relatives: List<Text> = ["ann", "bo", "cy"]
+const tags: List<Text> = ["x", "y"]
+const all_entries: List<Text> = relatives.flat_map(relative => tags.map(tag => "{relative}/{tag}"))
+
+fn pick(edit rng: random.Rng, choices: [Text]) -> Text { choices[rng.below(choices.size)] }
+
+fn any_request(edit rng: random.Rng) -> Request {
+  a = pick(edit rng, all_entries)
+  b = pick(edit rng, all_entries)
+  match rng.below(10) {
+    0 | 1 => :set(a, pick(edit rng, ["name", "born"]), pick(edit rng, ["", "1", "2", "3"]))
+    2..=5 => :link(a, b)
+    6 => :unlink(a, b)
+    7 | 8 => :merge(a, b)
+    else => :separate(a, b)
+  }
+}
+
+// The three copies, and a fourth that has everything.
+fn tangled_histories(seed: Int) -> List<History> {
+  var rng = random.new(seed), copies = List.filled(3, History()), everything = History()
+  for round in 0..14 {
+    for at, author in relatives {
+      request: Request = if round < tags.size {
+        :add(tags[round], tags[round])
+      } else {
+        any_request(edit rng)
+      }
+
+      made = edit_for(copies[at], author, request) catch _ { continue }
+      copies[at].add(made)
+      everything.add(made)
+    }
+
+    // Most of the entries spread early on, and later edits spread slowly.
+    for _ in 0..if round == 1 { 40 } else { 3 } {
+      copies[rng.below(3)].add(everything.edits[rng.below(everything.edits.size)])
+    }
+  }
+
+  copies + [everything]
+}
+
+// Pairs of entries: those that are one person, and those where the first is a parent of the second.
+data Pairs { same: Set<(Text, Text)>, parent: Set<(Text, Text)> }
+
+fn chained(a: Set<(Text, Text)>, b: Set<(Text, Text)>) -> Set<(Text, Text)> {
+  var pairs = Set<(Text, Text)>()
+  for (from, middle) in a {
+    for (start, to) in b {
+      if middle == start { pairs.add((from, to)) }
+    }
+  }
+
+  pairs
+}
+
+fn closure(pairs: Set<(Text, Text)>) -> Set<(Text, Text)> {
+  wider = pairs.union(chained(pairs, pairs))
+  if wider.size == pairs.size { wider } else { closure(wider) }
+}
+
+fn pairs_from(entries: [Text], in_effect: [Edit]) -> Pairs {
+  var merges = Set.of(entries.map(entry => (entry, entry))), links = Set<(Text, Text)>()
+  for item in in_effect {
+    if item.change is :merge(a, b) { merges.extend([(a, b), (b, a)]) }
+    if item.change is :link(a, b) { links.add((a, b)) }
+  }
+
+  same = closure(merges)
+  Pairs { same, parent: chained(chained(same, links), same) }
+}
+
+fn Pairs.has_loop(self) -> Bool { closure(@parent).any(((a, b)) => a == b) }
+
+data Model {
+  entries: List<Text>,
+  in_effect: List<Edit>,
+  set_aside: List<EditId>,
+  waiting: List<EditId>,
+}
+
+fn model_of(held: [Edit]) -> Model {
+  var model = Model { entries: [], in_effect: [], set_aside: [], waiting: [] }
+  var withdrawn = List<EditId>()
+  for item in held {
+    if item.change is :add(entry, _) { model.entries.push(entry) }
+    if item.change is :unlink(_, _, ids) | :separate(_, _, ids) { withdrawn.extend(ids) }
+  }
+
+  for item in held.sorted_by(each => (each.time, each.id.author[..])) {
+    if withdrawn.has(item.id) { continue }
+    needed: List<Text> = match item.change {
+      :set(entry, _, _) => [entry]
+      :link(a, b) | :merge(a, b) => [a, b]
+      else => []
+    }
+
+    if not needed.all(entry => model.entries.has(entry)) {
+      model.waiting.push(item.id)
+    } else if needed.size == 2 and pairs_from(model.entries, model.in_effect + [item]).has_loop() {
+      model.set_aside.push(item.id)
+    } else {
+      model.in_effect.push(item)
+    }
+  }
+
+  model
+}
+
+fn Model.detail(self, pairs: Pairs, entry: Text, field: Str) -> Text {
+  var latest = ""
+  for item in @in_effect {
+    match item.change {
+      :add(to, name) if field == "name" and pairs.same.has((to, entry)) => latest = name
+      :set(to, which, value) if field == which and pairs.same.has((to, entry)) => latest = value
+      else => {}
+    }
+  }
+
+  latest
+}
+
+fn pairs_shown(shown: Tree) -> Pairs {
+  var pairs = Pairs { same: Set(), parent: Set() }
+  for person in shown.people {
+    for entry in person.entries {
+      for other in person.entries { pairs.same.add((entry, other)) }
+      for parent in person.parents.flat_map(at => shown.people[at].entries) {
+        pairs.parent.add((parent, entry))
+      }
+    }
+  }
+
+  pairs
+}
+
+test "the tree agrees with the model" (seed: Int) {
+  for history in tangled_histories(seed) {
+    shown = Tree.of(history)
+    model = model_of(history.edits)
+    pairs = pairs_from(model.entries, model.in_effect)
+    expect pairs_shown(shown) == pairs
+    expect shown.set_aside.map(aside => aside.id) == model.set_aside
+    expect shown.waiting == model.waiting
+    for entry in model.entries {
+      person = shown.person(entry) else panic("{entry} is missing")
+      expect person.entries.has(entry)
+      for field in ["name", "born"] {
+        expect person.detail(field) == model.detail(pairs, entry, field)
+      }
+    }
+  }
+}
+
+fn is_stated_by(fact: Fact, item: Edit) -> Bool {
+  item.id == fact.source and match fact.bond {
+    :parent_of => item.change == :link(fact.from, fact.to)
+    :same_as =>
+      item.change == :merge(fact.from, fact.to) or item.change == :merge(fact.to, fact.from)
+  }
+}
+
+test "each reason is a real loop, of the edit itself and edits that are in effect" (seed: Int) {
+  history = tangled_histories(seed)[3]
+  in_effect = model_of(history.edits).in_effect
+  for aside in Tree.of(history).set_aside {
+    ring = aside.ring
+    expect ring[0].source == aside.id and history.edits.any(item => is_stated_by(ring[0], item))
+    expect ring[1..].all(fact => in_effect.any(item => is_stated_by(fact, item)))
+    expect ring.any(fact => fact.bond == :parent_of)
+    for at, fact in ring { expect fact.to == ring[(at + 1) % ring.size].from }
+  }
+}
+
+fn asking(history: History, request: Request) -> History {
+  var next = history
+  next.add(edit_for(history, "dee", request))
+  next
+}
+
+test "any two entries of a person can be separated" (seed: Int) {
+  for history in tangled_histories(seed) {
+    for (a, b) in pairs_shown(Tree.of(history)).same {
+      if a < b {
+        expect not pairs_shown(Tree.of(asking(history, :separate(a, b)))).same.has((a, b))
+      }
+    }
+  }
+}
+
+test "merging two people and separating them leaves everyone as they were" (seed: Int) {
+  history = tangled_histories(seed)[3]
+  before = Tree.of(history)
+  for a in all_entries {
+    for b in all_entries {
+      if before.person_of[a] >= before.person_of[b] { continue }
+      merged = asking(history, :merge(a, b)) catch :would_loop(_) { continue }
+      expect Tree.of(merged).people.size == before.people.size - 1
+      expect Tree.of(asking(merged, :separate(a, b))).people == before.people
+    }
+  }
+}
+
+test "the generated histories have loops, withdrawals and edits that wait" {
+  histories = [1, 2, 3, 4, 5, 6].flat_map(seed => tangled_histories(seed))
+  expect histories.count(history => not Tree.of(history).set_aside.is_empty()) >= 5
+  expect histories.count(history => not Tree.of(history).waiting.is_empty()) >= 1
+  expect histories.count(history => not history.withdrawals().is_empty()) >= 5
+}
