@@ -1,4 +1,5 @@
 // What a relative can do to the tree. An edit never changes once it's made, and is never deleted.
+import bytes { Bytes }
 
 // The name of a relative, which is also the name of their copy.
 pub type Relative = Text
@@ -8,7 +9,10 @@ pub type Relative = Text
 pub type Entry = Text
 
 // Each relative numbers their own edits 1, 2, 3 and so on.
-pub data EditId { author: Relative, serial: Int }
+pub type Serial = Int where it >= 1
+pub data EditId { author: Relative, serial: Serial }
+
+pub EditId is Bytes
 
 pub EditId is Shown {
   fn text(self) -> Text { "{@author}#{@serial}" }
@@ -56,6 +60,8 @@ pub fn Change.assignment(self) -> Assignment? {
 
 // `time` is a Lamport clock: it's above the time of every edit that the author held.
 pub data Edit { id: EditId, time: Int, change: Change }
+
+pub Edit is Bytes
 
 // Orders all edits in the same way on every copy, with no need for real clocks.
 pub fn ranks_before(a: Edit, b: Edit) -> Bool {
