@@ -1,0 +1,65 @@
+// A simulated network that loses, delays and repeats messages. The same seed gives the same run.
+import random
+import sorted { SortedMap }
+import ./disk { Percent }
+import ./edits { Relative }
+import ./node { Envelope, Wire }
+
+pub type Delay = u32 where it >= 1
+
+// Each copy of a message takes from 1 to `max_delay` ticks, so messages overtake each other.
+pub data Faults { loss: Percent = 0, repeat: Percent = 0, max_delay: Delay = 1 }
+
+pub data Traffic { sent: Int = 0, repeated: Int = 0, lost: Int = 0, delivered: Int = 0 }
+
+pub type Network {
+  pub faults: Faults = Faults {},
+  pub readonly now: Int = 0,
+  pub readonly traffic: Traffic = Traffic {},
+  offline: Set<Relative> = Set(),
+  in_flight: SortedMap<Int, List<Envelope>> = SortedMap(),  // By the tick when they arrive.
+  rng: random.Rng,
+}
+
+pub fn Network.new(seed: Int) -> Network { Network { rng: random.new(seed) } }
+
+pub fn Network.is_online(self, relative: Str) -> Bool { not @offline.has(relative) }
+
+pub fn Network.set_online(edit self, relative: Relative, is_online: Bool) {
+  if is_online { _ = @offline.swap_remove(relative) } else { _ = @offline.add(relative) }
+}
+
+fn Network.happens(edit self, chance: Percent) -> Bool { @rng.below(100) < chance }
+
+pub Network is Wire {
+  fn send(edit self, envelope: Envelope) {
+    @traffic.sent += 1
+    if not @is_online(envelope.from) or @happens(@faults.loss) {
+      @traffic.lost += 1
+      return
+    }
+
+    @schedule(envelope)
+    if @happens(@faults.repeat) {
+      @traffic.repeated += 1
+      @schedule(envelope)
+    }
+  }
+}
+
+fn Network.schedule(edit self, take envelope: Envelope) {
+  due = @now + @rng.between(1, @faults.max_delay)
+  @in_flight.get_or_insert(due, []).push(envelope)
+}
+
+// Moves on by one tick, and returns the messages that arrive. One whose receiver is offline is
+// lost.
+pub fn Network.advance(edit self) -> List<Envelope> {
+  @now += 1
+  var arrivals = @in_flight.remove(@now) else return []
+  due_count = arrivals.size
+  arrivals.retain(envelope => @is_online(envelope.to))
+  @traffic.delivered += arrivals.size
+  @traffic.lost += due_count - arrivals.size
+  arrivals
+}
