@@ -1,0 +1,126 @@
+// Puts a tree, a history and a refusal into words. Each result is a list of lines.
+import shlex
+import ./edits { Change, Edit, EditId, name_field }
+import ./history { History }
+import ./requests { Refusal }
+import ./tree { Fact, Person, Tree }
+
+pub fn indented(lines: [Text]) -> List<Text> { lines.map(line => "  {line}") }
+
+// The people, and then each edit that's set aside or waiting, with the reason.
+pub fn tree_lines(history: History) -> List<Text> {
+  shown = Tree.of(history)
+  var children = List.filled(shown.people.size, List<Size>())
+  for child, person in shown.people {
+    for parent in person.parents { children[parent].push(child) }
+  }
+
+  var lines = List<Text>()
+  for at, person in shown.people {
+    lines.push(title(person))
+    for field, detail in person.details {
+      if field != name_field and not detail.value.is_empty() {
+        lines.push("  {field}: {detail.value}")
+      }
+    }
+
+    for parent in person.parents { lines.push("  parent: {title(shown.people[parent])}") }
+    for child in children[at] { lines.push("  child: {title(shown.people[child])}") }
+  }
+
+  by_id = Map.of(history.edits, item => (item.id, item))
+  for aside in shown.set_aside {
+    lines.push("Set aside: {edit_text(by_id[aside.id])}")
+    lines.append(indented(loop_lines(shown, aside.ring)))
+  }
+
+  for id in shown.waiting {
+    lines.push("Waiting for an entry to arrive: {edit_text(by_id[id])}")
+  }
+
+  lines
+}
+
+fn name_of(person: Person) -> Str {
+  if person.name().is_empty() { "Unnamed" } else { person.name() }
+}
+
+fn title(person: Person) -> Text { "{name_of(person)} ({person.entries.join(" = ")})" }
+
+fn entry_title(shown: Tree, entry: Str) -> Text {
+  person = shown.person(entry) else panic("a loop only passes through entries of its tree")
+  "{name_of(person)} ({entry})"
+}
+
+fn loop_lines(shown: Tree, ring: [Fact]) -> List<Text> {
+  var lines: List<Text> = ["It would make {entry_title(shown, ring[0].from)} their own ancestor:"]
+  for at, fact in ring {
+    relation = match fact.bond {
+      :parent_of => "a parent of"
+      :same_as => "the same person as"
+    }
+
+    source = if at == 0 { "this edit" } else { fact.source.text() }
+    lines.push(
+      "  {entry_title(shown, fact.from)} is {relation} {entry_title(shown, fact.to)}, by {source}"
+    )
+  }
+
+  lines
+}
+
+// Every edit in order of rank, with what became of any that has no effect.
+pub fn log_lines(history: History) -> List<Text> {
+  shown = Tree.of(history)
+  var remarks = Map<EditId, Text>()
+  for item in history.edits {
+    given = item.change.assignment() else continue
+    person = shown.person(given.entry) else continue
+    winner = person.details[given.field].source
+    if winner != item.id { remarks[item.id] = "{given.field} replaced by {winner}" }
+  }
+
+  for target, undo in history.withdrawals() { remarks[target] = "withdrawn by {undo}" }
+  for id in shown.waiting { remarks[id] = "waiting for an entry to arrive" }
+  for aside in shown.set_aside {
+    remarks[aside.id] = "set aside: it would close a loop with {aside.ring[1..].map(fact => fact.source.text()).join(", ")}"
+  }
+
+  history.edits.map(item => {
+    if remarks.get(item.id) is some(remark) {
+      "{edit_text(item)} [{remark}]"
+    } else {
+      edit_text(item)
+    }
+  })
+}
+
+pub fn edit_text(item: Edit) -> Text { "{item.id} {change_text(item.change)}" }
+
+fn change_text(change: Change) -> Text {
+  match change {
+    :add(entry, name) => shlex.join(["add", entry, name])
+    :set(entry, field, value) => shlex.join(["set", entry, field, value])
+    :link(parent, child) => shlex.join(["link", parent, child])
+    :merge(first, second) => shlex.join(["merge", first, second])
+    :unlink(parent, child, links) => shlex.join(["unlink", parent, child]) + withdrawing(links)
+    :separate(first, second, merges) =>
+      shlex.join(["separate", first, second]) + withdrawing(merges)
+  }
+}
+
+fn withdrawing(targets: [EditId]) -> Text {
+  ", withdrawing {targets.map(id => id.text()).join(", ")}"
+}
+
+// `history` is that of the copy that refused.
+pub fn refusal_lines(history: History, refusal: Refusal) -> List<Text> {
+  match refusal {
+    :entry_exists(entry) => ["There is already an entry {entry}."]
+    :unknown_entry(entry) => ["This copy has no entry {entry}."]
+    :same_entry(entry) => ["That names {entry} twice."]
+    :not_linked(parent, child) => ["{parent} isn't linked as a parent of {child}."]
+    :not_merged(first, second) => ["{first} and {second} aren't merged."]
+    :would_loop(ring) => loop_lines(Tree.of(history), ring)
+  }
+}

@@ -1,0 +1,44 @@
+import ./samples { after, concurrently, id }
+
+fn eventful_history() -> History {
+  merged = concurrently(
+    [:link("a", "b"), :merge("b", "c"), :set("a", "born", "1901"), :link("d", "a")],
+    [:set("a", "born", "about 1900"), :set("d", "name", ""), :link("c", "a"), :link("e", "d")],
+  )
+  after(merged, "ann", [:unlink("d", "a", [id("ann", 4)])])
+}
+
+test "a tree lists its people, and says why each edit is left out" {
+  expect tree_lines(eventful_history()).join("\n") == """
+    A (a)
+      born: 1901
+      child: C (b = c)
+    C (b = c)
+      parent: A (a)
+    Unnamed (d)
+    Set aside: bo#3 link c a
+      It would make C (c) their own ancestor:
+        C (c) is a parent of A (a), by this edit
+        A (a) is a parent of C (b), by ann#1
+        C (b) is the same person as C (c), by ann#2
+    Waiting for an entry to arrive: bo#4 link e d
+    """
+}
+
+test "the log keeps every edit, and says what became of it" {
+  expect log_lines(eventful_history()).join("\n") == """
+    gran#1 add a A
+    gran#2 add b B [name replaced by gran#3]
+    gran#3 add c C
+    gran#4 add d D [name replaced by bo#2]
+    ann#1 link a b
+    bo#1 set a born 'about 1900' [born replaced by ann#3]
+    ann#2 merge b c
+    bo#2 set d name ''
+    ann#3 set a born 1901
+    bo#3 link c a [set aside: it would close a loop with ann#1, ann#2]
+    ann#4 link d a [withdrawn by ann#5]
+    bo#4 link e d [waiting for an entry to arrive]
+    ann#5 unlink d a, withdrawing ann#4
+    """
+}
