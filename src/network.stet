@@ -12,6 +12,10 @@ pub data Faults { loss: Percent = 0, repeat: Percent = 0, max_delay: Delay = 1 }
 
 pub data Traffic { sent: Int = 0, repeated: Int = 0, lost: Int = 0, delivered: Int = 0 }
 
+pub fn Traffic.text(self) -> Text {
+  "{@sent} messages sent, {@repeated} repeated, {@lost} lost, {@delivered} delivered"
+}
+
 pub type Network {
   pub faults: Faults = Faults {},
   pub readonly now: Int = 0,
