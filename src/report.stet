@@ -1,6 +1,6 @@
 // Puts a tree, a history and a refusal into words. Each result is a list of lines.
 import shlex
-import ./edits { Change, Edit, EditId, name_field }
+import ./edits { Change, Edit, EditId, Entry, name_field }
 import ./history { History }
 import ./requests { Refusal }
 import ./tree { Fact, Person, Tree }
@@ -29,9 +29,10 @@ pub fn tree_lines(history: History) -> List<Text> {
   }
 
   by_id = Map.of(history.edits, item => (item.id, item))
+  labels = entry_labels(history)
   for aside in shown.set_aside {
     lines.push("Set aside: {edit_text(by_id[aside.id])}")
-    lines.append(indented(loop_lines(shown, aside.ring)))
+    lines.append(indented(loop_lines(labels, aside.ring)))
   }
 
   for id in shown.waiting {
@@ -41,19 +42,26 @@ pub fn tree_lines(history: History) -> List<Text> {
   lines
 }
 
-fn name_of(person: Person) -> Str {
-  if person.name().is_empty() { "Unnamed" } else { person.name() }
+fn label(name: Str, entries: Str) -> Text {
+  "{if name.is_empty() { "Unnamed" } else { name }} ({entries})"
 }
 
-fn title(person: Person) -> Text { "{name_of(person)} ({person.entries.join(" = ")})" }
+fn title(person: Person) -> Text { label(person.name(), person.entries.join(" = ")) }
 
-fn entry_title(shown: Tree, entry: Str) -> Text {
-  person = shown.person(entry) else panic("a loop only passes through entries of its tree")
-  "{name_of(person)} ({entry})"
+// A reason calls each entry by its own name, since a merged person's would hide what was merged.
+fn entry_labels(history: History) -> Map<Entry, Text> {
+  var labels = Map<Entry, Text>()
+  for item in history.edits {
+    if item.change.assignment() is some(given) and given.field == name_field {
+      labels[given.entry] = label(given.value, given.entry)
+    }
+  }
+
+  labels
 }
 
-fn loop_lines(shown: Tree, ring: [Fact]) -> List<Text> {
-  var lines: List<Text> = ["It would make {entry_title(shown, ring[0].from)} their own ancestor:"]
+fn loop_lines(labels: Map<Entry, Text>, ring: [Fact]) -> List<Text> {
+  var lines: List<Text> = ["It would make {labels[ring[0].from]} their own ancestor:"]
   for at, fact in ring {
     relation = match fact.bond {
       :parent_of => "a parent of"
@@ -61,9 +69,7 @@ fn loop_lines(shown: Tree, ring: [Fact]) -> List<Text> {
     }
 
     source = if at == 0 { "this edit" } else { fact.source.text() }
-    lines.push(
-      "  {entry_title(shown, fact.from)} is {relation} {entry_title(shown, fact.to)}, by {source}"
-    )
+    lines.push("  {labels[fact.from]} is {relation} {labels[fact.to]}, by {source}")
   }
 
   lines
@@ -121,6 +127,6 @@ pub fn refusal_lines(history: History, refusal: Refusal) -> List<Text> {
     :same_entry(entry) => ["That names {entry} twice."]
     :not_linked(parent, child) => ["{parent} isn't linked as a parent of {child}."]
     :not_merged(first, second) => ["{first} and {second} aren't merged."]
-    :would_loop(ring) => loop_lines(Tree.of(history), ring)
+    :would_loop(ring) => loop_lines(entry_labels(history), ring)
   }
 }

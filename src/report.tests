@@ -19,8 +19,8 @@ test "a tree lists its people, and says why each edit is left out" {
     Set aside: bo#3 link c a
       It would make C (c) their own ancestor:
         C (c) is a parent of A (a), by this edit
-        A (a) is a parent of C (b), by ann#1
-        C (b) is the same person as C (c), by ann#2
+        A (a) is a parent of B (b), by ann#1
+        B (b) is the same person as C (c), by ann#2
     Waiting for an entry to arrive: bo#4 link e d
     """
 }
