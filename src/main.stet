@@ -6,16 +6,25 @@ import printf
 import system
 import ./script { Mistake }
 import ./session { Session }
+import ./stories { Plot, RelativeCount }
 
 // Simulates relatives who edit copies of a family tree offline, and exchange their edits.
 type Options =
   | run(script: cli.File?, Run)  // run a script, from a file or standard input
+  | invent(Invent)               // print a random script, to be run with the same seed
 
 data Run {
   seed: Int = 1,  // decides which messages are lost, delayed and repeated
 }
 
+data Invent {
+  seed: Int = 1,
+  relatives: RelativeCount = 3,
+  steps: Size = 200,  // how many random commands
+}
+
 Options is cli.Cli
+Invent is cli.Cli
 Run is cli.Cli
 
 fn print(lines: [Text]) {
@@ -44,5 +53,11 @@ fn main() -> u8 {
   options = cli.read<Options>("family-tree") catch e { return cli.report(e) }
   match options {
     :run(file, run) => run_script(file, run.seed)
+    :invent(invent) => {
+      Console.print("# Run this with --seed={invent.seed}.")
+      plot = Plot { seed: invent.seed, relatives: invent.relatives, steps: invent.steps }
+      stories.tell(plot, (line, _) => Console.print(line))
+      0
+    }
   }
 }

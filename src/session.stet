@@ -6,7 +6,7 @@ import ./requests { Refusal, Request }
 import ./script { Action, Command, Mistake }
 import ./simulator { NotRunning, Simulator }
 
-pub type Session { seed: Int, simulator: Simulator? = none }
+pub type Session { seed: Int, pub readonly simulator: Simulator? = none }
 
 pub fn Session.new(seed: Int) -> Session { Session { seed } }
 

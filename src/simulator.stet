@@ -34,10 +34,11 @@ pub fn Simulator.crash_in_next_save(edit self, relative: Str, written: Percent) 
   @machines[relative].disk.cut_next_save(written)
 }
 
-// Starts the node from its disk, whether or not it was running.
+// Starts the node from its disk, whether or not it was running. A planned crash is called off.
 pub fn Simulator.restart(edit self, relative: Str) {
   peers = @relatives().filter(name => name != relative)
   edit machine = @machines[relative]
+  machine.disk.cancel_cut()
   with Storage = edit machine.disk {
     machine.node = Node.start(relative, peers) catch _ {
       panic("a simulated disk is never damaged")
