@@ -103,3 +103,16 @@ test "the examples end the same way whatever the network does" (seed: Int) with 
       and looped.contains("Set aside: bo#4 merge bo/jack ann/john")
   })
 }
+
+test "check counts the edits that the invented script makes" with scenarios {
+  with_tool(() => {
+    checked = run_command("check --seed 5 --runs 1 --steps 60")
+    expect checked.exit_code == 0
+      and checked.stdout.starts_with("Every rule held in 1 run, with:\n")
+    edit_count = checked.stdout.lines()[1].words().first() else panic("no count")
+
+    invented = run_command("invent --seed 5 --steps 60").stdout
+    expect run_command("run --seed 5", input: invented).stdout
+      .contains("ann's tree, from {edit_count} edits:")
+  })
+}

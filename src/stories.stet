@@ -6,7 +6,7 @@ import ./script
 import ./session { Session }
 import ./simulator { Simulator }
 
-pub type RelativeCount = Size where it >= 1
+pub type RelativeCount = u32 where it >= 1
 
 pub data Plot { seed: Int, relatives: RelativeCount, steps: Size }
 

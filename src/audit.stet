@@ -1,0 +1,98 @@
+// Watches the copies from outside as a story runs, and fails with a Violation if a rule is broken.
+import graph { Graph }
+import ./edits { Edit, EditId, Relative }
+import ./history { History }
+import ./simulator { Simulator }
+import ./stories { Plot }
+import ./tree { Tree }
+
+pub data Violation { line_number: Int, message: Text }
+
+// What a set of runs went through, to show that they put the rules to the test.
+pub data Tally {
+  edits: Int = 0,
+  set_aside: Int = 0,
+  separations: Int = 0,
+  crashes: Int = 0,
+  lost_messages: Int = 0,
+}
+
+// What a copy showed when it was last seen running.
+type View { held: Set<EditId>, shown: Tree }
+
+type Audit {
+  line_number: Int = 0,
+  every_edit: Map<EditId, Edit> = Map(),
+  views: Map<Relative, View> = Map(),
+}
+
+pub fn check_story(plot: Plot, edit tally: Tally) {
+  var audit = Audit {}, down = Set<Relative>(), lost = 0
+  stories.tell(plot, (_, world) => {
+    audit.line_number += 1
+    for name in world.relatives() {
+      if world.history(name) is some(held) {
+        _ = down.swap_remove(name)
+        audit.observe(name, held)
+      } else if down.add(name) {
+        tally.crashes += 1
+      }
+    }
+
+    lost = world.network.traffic.lost
+  })
+
+  audit.check_all_caught_up()
+  tally.edits += audit.every_edit.size
+  tally.set_aside += audit.views.values()[0].shown.set_aside.size
+  tally.separations += audit.every_edit.count((_, item) => item.change is :separate(_, _, _))
+  tally.lost_messages += lost
+}
+
+fn Audit.violation(self, message: Str) -> Violation {
+  Violation { line_number: @line_number, message }
+}
+
+fn Audit.observe(edit self, name: Relative, history: History) {
+  for item in history.edits {
+    if @every_edit.get_or_insert_by(item.id, () => item) != item {
+      fail @violation("two edits are both {item.id}")
+    }
+  }
+
+  held = Set.of(history.edits.map(item => item.id))
+  if @views.get(name) is some(before) {
+    if not held.has_all(before.held) { fail @violation("{name} has lost an edit") }
+    if held.size == before.held.size { return }
+  }
+
+  shown = Tree.of(history)
+  if has_loop(shown.people.map(person => person.parents)) {
+    fail @violation("someone is their own ancestor in {name}'s tree")
+  }
+
+  for other, view in @views {
+    if view.held == held and view.shown != shown {
+      fail @violation("{name} and {other} show different trees for the same edits")
+    }
+  }
+
+  @views[name] = View { held, shown }
+}
+
+// This uses the library's search, so that it shares nothing with the code that keeps loops out.
+fn has_loop(parents: [List<Size>]) -> Bool {
+  var edges = List<(Int, Int)>()
+  for child, of_child in parents {
+    for parent in of_child { edges.push((parent, child)) }
+  }
+
+  ancestry = Graph.from_edges(parents.size, edges) else panic("each parent is one of the people")
+  ancestry.cycles().any(cycle => cycle is not none)
+}
+
+fn Audit.check_all_caught_up(self) {
+  for name, view in @views {
+    if view.held.size < @every_edit.size { fail @violation("{name} is still missing edits") }
+  }
+}

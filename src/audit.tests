@@ -1,0 +1,32 @@
+import ./samples { after, four_people }
+
+type FewRelatives = u32 where 1 <= it <= 5
+
+test "no story breaks a rule" (seed: Int, relatives: FewRelatives) {
+  var tally = Tally {}
+  expect check_story(Plot { seed, relatives, steps: 80 }, edit tally) succeeds
+}
+
+test "the audit notices an edit that's lost" {
+  var audit = Audit {}
+  audit.observe("ann", four_people())
+  expect audit.observe("ann", History()) fails Violation { message: "ann has lost an edit", .. }
+}
+
+test "the audit notices a number that's used twice" {
+  var audit = Audit {}
+  audit.observe("bo", after(four_people(), "ann", [:link("a", "b")]))
+  reused = after(four_people(), "ann", [:link("c", "d")])
+  expect audit.observe("ann", reused) fails Violation { message: "two edits are both ann#1", .. }
+}
+
+test "the audit notices a copy that's left behind" {
+  var audit = Audit {}
+  audit.observe("ann", four_people())
+  audit.observe("bo", History())
+  expect audit.check_all_caught_up() fails Violation { message: "bo is still missing edits", .. }
+}
+
+test "the audit would notice a loop" {
+  expect has_loop([[0]]) and has_loop([[1], [2], [0]]) and not has_loop([[1, 2], [2], []])
+}
