@@ -14,3 +14,21 @@
 4. Separating a merged person gives both entries back their own details and links.
 5. Once my copy has confirmed an edit, no crash loses it, and its number is never used for another.
 6. Once messages get through again, every copy gets every edit.
+
+## Other rules that a user would notice
+- A link or a merge that closes a loop on its author's own copy is refused, and makes no edit.
+- Repeating a link or a merge is allowed, and makes another edit.
+- An unlink or a separation only withdraws edits that its author held. If someone else made the same
+  link or merge meanwhile, that one stands.
+- An unlink withdraws the links between any entries of the two people, and a later separation
+  doesn't bring them back.
+- Where merges form a chain, `separate` withdraws the last one that joined the two entries, and any
+  others that would join them again. Entries that were only merged through each other come apart too.
+- `unlink` and `separate` also withdraw a link or a merge that's set aside, so that it can't return.
+- Erasing a merged person's detail also hides their other entries' older values, until a separation.
+- An edit that arrives before an entry that it names is kept and listed as waiting, and takes effect
+  when the entry arrives.
+- An edit whose save was cut off isn't confirmed, but is kept and spreads if all of it was written.
+- A restart calls off a `crash saving` that hasn't happened yet.
+- A message is lost if its sender is offline when it's sent, or its receiver is offline or down when
+  it arrives. `status` counts one that reaches a node that's down as delivered.

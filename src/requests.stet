@@ -24,8 +24,8 @@ pub type Refusal =
 
 pub fn entry_name(author: Str, tag: Str) -> Entry { "{author}/{tag}" }
 
-// Fails with a Refusal if the request makes no sense on this copy. A loop that the copy can already
-// see is refused here, so an edit is only set aside because of one that its author hadn't seen.
+// Fails with a Refusal if the request makes no sense on this copy. That includes a link or a merge
+// that would be set aside at once, since its author is still here to be told.
 pub fn edit_for(history: History, author: Relative, request: Request) -> Edit {
   made = history.next_edit(author, change_for(history, author, request))
   if made.change is :link(_, _) | :merge(_, _) {
