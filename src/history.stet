@@ -61,10 +61,6 @@ pub fn History.withdrawals(self) -> Map<EditId, EditId> {
 
   var withdrawals = Map<EditId, EditId>()
   for at, item in @edits {
-    invariant every id: EditId {
-      withdrawals.has(id) == any done in @edits[..at] { done.change.withdraws().has(id) }
-    }
-
     for index, target in item.change.withdraws() {
       invariant every id: EditId {
         withdrawals.has(id)
@@ -102,11 +98,6 @@ pub proof fn withdrawn_edits_leave_no_trace(all: [Edit], rest: [Edit], undo: Edi
   require rest == all.filter(item => item != undo and not undo.change.withdraws().has(item.id))
   claim all.filter(item => stands(all, item)) == rest.filter(item => stands(rest, item))
 
-  prove every item in all {
-    stands(all, item)
-      == (item != undo and not undo.change.withdraws().has(item.id) and stands(rest, item))
-  }
-
   filters_combine(
     all,
     item => item != undo and not undo.change.withdraws().has(item.id),
@@ -135,5 +126,6 @@ pub proof fn arrival_order_is_forgotten(a: History, b: History) {
   require every item in b.edits { a.edits.has(item) }
   claim identical(a, b)
 
+  // Both lists are in order of rank with no ties, and there's only one such order.
   same_members_sorted(a.edits, b.edits, (x, y) => ranks_before(x, y))
 }

@@ -80,24 +80,9 @@ fn Lineage.search(self, start: Size, goal: Size) -> Search {
 
   var reached: List<Size> = [start], came_by = Map<Size, Step>(), done: Size = 0
   while done < reached.size {
-    invariant done <= reached.size and reached.has(start) and not reached[..done].has(goal)
-    invariant every entry in reached { entry < @steps_from.size }
-    invariant every entry, step in came_by {
-      step.to == entry and holds(@steps_from, step) and reached.has(entry)
-    }
-
-    invariant every at in 0..done {
-      every step in @steps_from[reached[at]] { reached.has(step.to) }
-    }
-
     here = reached[done]
     if here == goal { return :found(@retrace(came_by, start, goal)) }
     for index, step in @steps_from[here] {
-      invariant done < reached.size
-        and reached[done] == here
-        and reached.has(start)
-        and not reached[..done].has(goal)
-      invariant every entry in reached { entry < @steps_from.size }
       invariant every entry, last in came_by {
         last.to == entry and holds(@steps_from, last) and reached.has(entry)
       }
@@ -215,6 +200,8 @@ fn Lineage.add_link(edit self, link: Step) -> List<Step>? {
     :found(path) => return [link] + path
     :missed(descendants) => {
       spec amount = max(@generations[link.from].number + 1 - @generations[link.to].number, 0)
+
+      // The parent isn't among the child's descendants, so they can all move down past it.
       proof shift_fits(self, descendants, amount)
       @generations = proof_only(shifted(@generations, descendants, amount))
     }
@@ -227,6 +214,8 @@ fn Lineage.add_link(edit self, link: Step) -> List<Step>? {
 fn Lineage.add_merge(edit self, merge: Step) -> List<Step>? {
   require merge.from < @steps_from.size, merge.to < @steps_from.size, merge.bond == :same_as
 
+  // Each pass makes sure that one entry's generation isn't before the other's, so they end up
+  // equal.
   for step in [merge, merge.reversed()] {
     match @search(step.to, step.from) {
       :found(path) => {
@@ -327,8 +316,6 @@ fn Lineage.find_people(self) -> (List<Size>, List<Size>) {
 
   var person_of = List<Size?>.filled(@steps_from.size, none), first_entries = List<Size>()
   for first in 0..@steps_from.size {
-    invariant @is_level(person_of, first_entries)
-
     if person_of[first] is not none { continue }
     person = first_entries.size
     first_entries.push(first)
@@ -339,9 +326,6 @@ fn Lineage.find_people(self) -> (List<Size>, List<Size>) {
       invariant every entry in pending { entry < person_of.size and person_of[entry] == person }
 
       for step in @steps_from[here] {
-        invariant @is_level(person_of, first_entries) and person_of[here] == person
-        invariant every entry in pending { entry < person_of.size and person_of[entry] == person }
-
         if step.bond == :same_as and person_of[step.to] is none {
           person_of[step.to] = person
           pending.push(step.to)

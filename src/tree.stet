@@ -53,7 +53,6 @@ pub proof fn separation_undoes_merges(separated: History, never_merged: History,
   }
 
   history.withdrawn_edits_leave_no_trace(separated.edits, never_merged.edits, separation)
-  prove separated.standing() == never_merged.standing()
 }
 
 fn build(ranked: [Edit]) -> Tree {
@@ -88,6 +87,7 @@ fn build(ranked: [Edit]) -> Tree {
     parents: kinship.parents[at],
   })
 
+  // This carries the graph's claim that there's no loop over to the tree.
   prove people.map(person => person.parents) == kinship.parents
   Tree { people, person_of, set_aside, waiting }
 }
