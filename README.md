@@ -75,4 +75,4 @@ src/node.stet is where a copy's rules begin, and src/simulator.stet is the world
 
 The tree is worked out afresh for each link or merge, so a script's time grows with the square of
 its length, or faster if there are hundreds of generations. One that enters 3,000 people takes about
-4 seconds, and 10,000 about a minute. Disks are simulated too: nothing is kept between runs.
+4 seconds, and 10,000 nearly two minutes. Disks are simulated too: nothing is kept between runs.
