@@ -3,6 +3,7 @@
 import random
 import ./edits { Edit, EditId }
 import ./history { History }
+import ./report
 import ./requests { Request, edit_for }
 import ./tree { Fact, Tree }
 
@@ -159,6 +160,54 @@ test "the tree agrees with the model" (seed: Int) {
       }
     }
   }
+}
+
+fn Model.members(self, pairs: Pairs, entry: Text) -> List<Text> {
+  @entries.filter(other => pairs.same.has((entry, other)))
+}
+
+fn Model.title(self, pairs: Pairs, entry: Text) -> Text {
+  name = @detail(pairs, entry, "name")
+  "{if name == "" { "Unnamed" } else { name }} ({@members(pairs, entry).join(" = ")})"
+}
+
+// Each line that's printed about a person, with the title that it comes under.
+fn Model.printed(self) -> List<(Text, Text)> {
+  pairs = pairs_from(@entries, @in_effect)
+  people = @entries.filter(entry => @members(pairs, entry)[0] == entry)
+  var lines = List<(Text, Text)>()
+  for entry in people {
+    title = @title(pairs, entry)
+    lines.push((title, title))
+    born = @detail(pairs, entry, "born")
+    if born != "" { lines.push((title, "  born: {born}")) }
+    for other in people {
+      if pairs.parent.has((other, entry)) {
+        lines.push((title, "  parent: {@title(pairs, other)}"))
+      }
+
+      if pairs.parent.has((entry, other)) { lines.push((title, "  child: {@title(pairs, other)}")) }
+    }
+  }
+
+  lines
+}
+
+test "show prints the model's people, details and links, and no others" (seed: Int) {
+  history = tangled_histories(seed)[3]
+  model = model_of(history.edits)
+  lines = report.tree_lines(history)
+  var printed = List<(Text, Text)>(), title = ""
+  for line in lines {
+    if line.starts_with("Set aside: ") { break }
+    if not line.starts_with(" ") { title = line }
+    printed.push((title, line))
+  }
+
+  expect printed.sorted() == model.printed().sorted()
+  headings = lines.filter(line => line.starts_with("Set aside: "))
+  expect headings.size == model.set_aside.size
+  for at, id in model.set_aside { expect headings[at].starts_with("Set aside: {id} ") }
 }
 
 fn is_stated_by(fact: Fact, item: Edit) -> Bool {

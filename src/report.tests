@@ -42,3 +42,18 @@ test "the log keeps every edit, and says what became of it" {
     ann#5 unlink d a, withdrawing ann#4
     """
 }
+
+test "an erased detail isn't shown, and hides a merged entry's older value until a separation" {
+  erased = after(History(), "ann", [
+    :add("a", "A"),
+    :add("b", "B"),
+    :set("a", "born", "1901"),
+    :set("b", "born", ""),
+  ])
+  apart: List<Text> = ["A (a)", "  born: 1901", "B (b)"]
+  expect tree_lines(erased) == apart
+
+  merged = after(erased, "ann", [:merge("a", "b")])
+  expect tree_lines(merged) == ["B (a = b)"]
+  expect tree_lines(after(merged, "ann", [:separate("a", "b", [id("ann", 5)])])) == apart
+}
