@@ -17,6 +17,21 @@ pub data Tally {
   lost_messages: Int = 0,
 }
 
+// How the audit reads a copy. No real copy breaks a rule, so tests provide ones that do.
+pub port Copies {
+  history(name: Str, held: History) -> History
+  tree(name: Str, held: History) -> Tree
+}
+
+type RealCopies {}
+
+RealCopies is Copies {
+  fn history(self, _name: Str, held: History) -> History { held }
+  fn tree(self, _name: Str, held: History) -> Tree { Tree.of(held) }
+}
+
+default Copies = RealCopies {}
+
 // What a copy showed when it was last seen running.
 type View { held: Set<EditId>, shown: Tree }
 
@@ -33,7 +48,7 @@ pub fn check_story(plot: Plot, edit tally: Tally) {
     for name in world.relatives() {
       if world.history(name) is some(held) {
         _ = down.swap_remove(name)
-        audit.observe(name, held)
+        audit.observe(name, Copies.history(name, held))
       } else if down.add(name) {
         tally.crashes += 1
       }
@@ -66,7 +81,7 @@ fn Audit.observe(edit self, name: Relative, history: History) {
     if held.size == before.held.size { return }
   }
 
-  shown = Tree.of(history)
+  shown = Copies.tree(name, history)
   if has_loop(shown.people.map(person => person.parents)) {
     fail @violation("someone is their own ancestor in {name}'s tree")
   }

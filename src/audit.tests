@@ -1,3 +1,4 @@
+import ./faults { FaultyCopies }
 import ./samples { after, four_people }
 
 type FewRelatives = u32 where 1 <= it <= 5
@@ -29,4 +30,18 @@ test "the audit notices a copy that's left behind" {
 
 test "the audit would notice a loop" {
   expect has_loop([[0]]) and has_loop([[1], [2], [0]]) and not has_loop([[1, 2], [2], []])
+}
+
+fn complaint() -> Text {
+  var tally = Tally {}
+  check_story(Plot { seed: 1, relatives: 3, steps: 200 }, edit tally) catch violation {
+    return violation.message
+  }
+
+  "none"
+}
+
+test "a story fails if two copies show the same edits differently"
+    with Copies = FaultyCopies { fault: :reorders } {
+  expect complaint() == "bo and ann show different trees for the same edits"
 }

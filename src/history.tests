@@ -1,13 +1,8 @@
 import random
+import ./samples { history_of }
 
 fn sample(author: Str, serial: Int, time: Int) -> Edit {
   Edit { id: EditId { author, serial }, time, change: :add("{author}/{serial}", "Tom") }
-}
-
-fn history_of(items: [Edit]) -> History {
-  var history = History()
-  for item in items { history.add(item) }
-  history
 }
 
 test "edits are ranked by time, and then by author, however they arrive" (seed: Int) {

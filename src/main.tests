@@ -1,5 +1,7 @@
 // These tests run the real main on a simulated machine.
 import server/scenarios { CommandResult, run_command }
+import ./audit { Copies }
+import ./faults { FaultyCopies }
 
 fn with_tool(scene: fn()) { scenarios.run(main, autostart: false, scene) }
 
@@ -114,5 +116,17 @@ test "check counts the edits that the invented script makes" with scenarios {
     invented = run_command("invent --seed 5 --steps 60").stdout
     expect run_command("run --seed 5", input: invented).stdout
       .contains("ann's tree, from {edit_count} edits:")
+  })
+}
+
+test "check exits with 3 if a copy is left behind"
+    with scenarios, Copies = FaultyCopies { fault: :deaf } {
+  stdout = """
+    A rule is broken after command 71: bo is still missing edits.
+    For the script: invent --seed=5 --relatives=3 --steps=60
+
+    """
+  with_tool(() => {
+    expect run_command("check --seed 5 --steps 60") == CommandResult { exit_code: 3, stdout }
   })
 }

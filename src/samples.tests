@@ -1,8 +1,14 @@
 // Helpers for writing a history by hand.
-import ./edits { Change, EditId }
+import ./edits { Change, Edit, EditId }
 import ./history { History }
 
 pub fn id(author: Str, serial: Int) -> EditId { EditId { author, serial } }
+
+pub fn history_of(items: [Edit]) -> History {
+  var history = History()
+  for item in items { history.add(item) }
+  history
+}
 
 // The history after the author has made these changes.
 pub fn after(before: History, author: Str, changes: [Change]) -> History {

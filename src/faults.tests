@@ -1,0 +1,35 @@
+// Copies that break a rule, to show that `check` would notice.
+import ./audit { Copies }
+import ./edits { Edit }
+import ./history { History }
+import ./samples { history_of, id }
+import ./tree { Tree }
+
+// Only Bo's copy has the fault.
+pub type Fault =
+  | deaf      // It never gets anyone else's edits.
+  | reorders  // It lists its newest entry first, in a tree that's otherwise right.
+
+pub shared type FaultyCopies { pub fault: Fault }
+
+pub FaultyCopies is Copies {
+  fn history(self, name: Str, held: History) -> History {
+    if name != "bo" or @fault != :deaf { return held }
+    history_of(held.edits.filter(item => item.id.author == "bo"))
+  }
+
+  fn tree(self, name: Str, held: History) -> Tree {
+    Tree.of(if name == "bo" { history_of(misread(held.edits, @fault)) } else { held })
+  }
+}
+
+// The edits that a faulty copy makes its tree from.
+fn misread(held: [Edit], fault: Fault) -> List<Edit> {
+  match fault {
+    :deaf => copy held
+    :reorders => {
+      newest = held.last_where(item => item.change is :add(_, _)) else return copy held
+      held + [Edit { id: id("ghost", 1), time: 0, change: newest.change }]
+    }
+  }
+}
