@@ -2,6 +2,7 @@
 import graph { Graph }
 import ./edits { Edit, EditId, Relative }
 import ./history { History }
+import ./inspection
 import ./simulator { Simulator }
 import ./stories { Plot }
 import ./tree { Tree }
@@ -69,6 +70,7 @@ fn Audit.violation(self, message: Str) -> Violation {
 }
 
 fn Audit.observe(edit self, name: Relative, history: History) {
+  new_edits = history.edits.filter(item => not @every_edit.has(item.id))
   for item in history.edits {
     if @every_edit.get_or_insert_by(item.id, () => item) != item {
       fail @violation("two edits are both {item.id}")
@@ -84,6 +86,17 @@ fn Audit.observe(edit self, name: Relative, history: History) {
   shown = Copies.tree(name, history)
   if has_loop(shown.people.map(person => person.parents)) {
     fail @violation("someone is their own ancestor in {name}'s tree")
+  }
+
+  inspection.check_tree(history.edits, shown.people, shown.set_aside) catch flaw {
+    fail @violation("{name}'s tree {flaw.message}")
+  }
+
+  // An edit is first seen on its author's copy, before a merge that they hadn't seen can arrive.
+  for item in new_edits {
+    if item.change is :separate(a, b, _) and shown.person(a)?.entries == shown.person(b)?.entries {
+      fail @violation("{item.id} leaves {a} and {b} merged")
+    }
   }
 
   for other, view in @views {

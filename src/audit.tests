@@ -1,5 +1,5 @@
 import ./faults { FaultyCopies }
-import ./samples { after, four_people }
+import ./samples { after, four_people, id }
 
 type FewRelatives = u32 where 1 <= it <= 5
 
@@ -44,4 +44,34 @@ fn complaint() -> Text {
 test "a story fails if two copies show the same edits differently"
     with Copies = FaultyCopies { fault: :reorders } {
   expect complaint() == "bo and ann show different trees for the same edits"
+}
+
+test "a story fails if a copy loses a link" with Copies = FaultyCopies { fault: :drops_links } {
+  expect complaint() == "bo's tree doesn't show the links that its edits give"
+}
+
+test "a story fails if a copy sets a harmless link aside"
+    with Copies = FaultyCopies { fault: :invents_loops } {
+  expect complaint() == "bo's tree sets cy#2 aside without a real loop"
+}
+
+test "a story fails if a copy ignores a separation"
+    with Copies = FaultyCopies { fault: :ignores_separations } {
+  // That merge was set aside, and then withdrawn by ann#14.
+  expect complaint() == "bo's tree sets ann#11 aside without a real loop"
+}
+
+test "the audit notices a separation that withdraws too little" {
+  var audit = Audit {}
+  twice = after(four_people(), "ann", [:merge("a", "b"), :merge("b", "a")])
+  expect audit.observe("ann", after(twice, "ann", [
+    :separate("a", "b", [id("ann", 1)]),
+  ])) fails Violation { message: "ann#3 leaves a and b merged", .. }
+}
+
+test "the audit allows a merge that the author of a separation hadn't seen" {
+  var audit = Audit {}
+  separated = after(four_people(), "ann", [:merge("a", "b"), :separate("a", "b", [id("ann", 1)])])
+  audit.observe("ann", separated)
+  expect audit.observe("ann", after(separated, "bo", [:merge("b", "a")])) succeeds
 }

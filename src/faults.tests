@@ -7,8 +7,11 @@ import ./tree { Tree }
 
 // Only Bo's copy has the fault.
 pub type Fault =
-  | deaf      // It never gets anyone else's edits.
-  | reorders  // It lists its newest entry first, in a tree that's otherwise right.
+  | deaf                 // It never gets anyone else's edits.
+  | reorders             // It lists its newest entry first, in a tree that's otherwise right.
+  | drops_links          // It shows no link, and sets none aside.
+  | invents_loops        // It sets a link aside because of one that nobody made.
+  | ignores_separations  // It still shows the merges that they withdraw.
 
 pub shared type FaultyCopies { pub fault: Fault }
 
@@ -27,6 +30,13 @@ pub FaultyCopies is Copies {
 fn misread(held: [Edit], fault: Fault) -> List<Edit> {
   match fault {
     :deaf => copy held
+    :drops_links => held.filter(item => item.change is not :link(_, _))
+    :ignores_separations => held.filter(item => item.change is not :separate(_, _, _))
+    :invents_loops => {
+      some(:link(a, b)) =
+        held.first_where(item => item.change is :link(_, _))?.change else return copy held
+      held + [Edit { id: id("ghost", 1), time: 0, change: :link(b, a) }]
+    }
     :reorders => {
       newest = held.last_where(item => item.change is :add(_, _)) else return copy held
       held + [Edit { id: id("ghost", 1), time: 0, change: newest.change }]
