@@ -251,18 +251,75 @@ pub spec fn nobody_is_own_ancestor(parents: [List<Size>]) -> Bool {
   }
 }
 
+// Whether `side` divides the entries in two without cutting a merge.
+pub spec fn cuts_no_merge(steps_from: [List<Step>], side: [Bool]) -> Bool {
+  side.size == steps_from.size and every step: Step {
+    if holds(steps_from, step) and step.bond == :same_as {
+      side.get(step.from) == side.get(step.to)
+    }
+  }
+}
+
+// Whether the step is a link from an entry of the one person to an entry of the other.
+pub spec fn links_people(step: Step, person_of: [Size], parent: Size, child: Size) -> Bool {
+  step.bond == :parent_of and person_of.get(step.from) == parent and person_of.get(step.to) == child
+}
+
 pub fn Lineage.kinship(self) -> Kinship {
   claim result.person_of.size == @steps_from.size
+  claim every person in result.person_of { person < result.parents.size }
+  claim every person in 0..result.parents.size { result.person_of.has(person) }
   claim nobody_is_own_ancestor(result.parents)
+
+  // No link or merge is dropped.
+  claim every step: Step {
+    if holds(@steps_from, step) {
+      match step.bond {
+        :parent_of => result.parents[result.person_of[step.to]].has(result.person_of[step.from])
+        :same_as => result.person_of[step.from] == result.person_of[step.to]
+      }
+    }
+  }
+
+  // None is made up: each parent has a link, and no person can be divided without cutting a merge.
+  claim every child in 0..result.parents.size {
+    every parent in result.parents[child] {
+      any step: Step {
+        holds(@steps_from, step) and links_people(step, result.person_of, parent, child)
+      }
+    }
+  }
+
+  claim every side: List<Bool> {
+    if cuts_no_merge(@steps_from, side) {
+      every a in 0..side.size {
+        every b in 0..side.size {
+          if result.person_of[a] == result.person_of[b] { side[a] == side[b] }
+        }
+      }
+    }
+  }
 
   (person_of, first_entries) = @find_people()
   spec generations = first_entries.map(entry => @generations[entry])
   var parents = List.filled(first_entries.size, List<Size>())
-  for steps in @steps_from {
+  for from, steps in @steps_from {
     invariant parents_come_first(parents, generations)
+    invariant @has_links_for(parents, person_of)
+    invariant every done: Step {
+      if holds(@steps_from, done) and done.from < from { lists_link(parents, person_of, done) }
+    }
 
-    for step in steps {
+    for index, step in steps {
       invariant parents_come_first(parents, generations)
+      invariant @has_links_for(parents, person_of)
+      invariant every done: Step {
+        if holds(@steps_from, done) and done.from < from { lists_link(parents, person_of, done) }
+      }
+
+      invariant every done in steps[..index] { lists_link(parents, person_of, done) }
+
+      prove holds(@steps_from, step)
 
       if step.bond == :parent_of {
         _ = parents[person_of[step.to]].push_unique(person_of[step.from])
@@ -277,6 +334,24 @@ pub fn Lineage.kinship(self) -> Kinship {
   }
 
   Kinship { person_of, parents }
+}
+
+spec fn Lineage.has_links_for(self, parents: [List<Size>], person_of: [Size]) -> Bool {
+  every child in 0..parents.size {
+    every parent in parents[child] {
+      any step: Step {
+        holds(@steps_from, step) and links_people(step, person_of, parent, child)
+      }
+    }
+  }
+}
+
+spec fn lists_link(parents: [List<Size>], person_of: [Size], step: Step) -> Bool {
+  step.bond == :same_as
+    or step.from < person_of.size
+      and step.to < person_of.size
+      and person_of[step.to] < parents.size
+      and parents[person_of[step.to]].has(person_of[step.from])
 }
 
 spec fn parents_come_first(parents: [List<Size>], generations: [Generation]) -> Bool {
@@ -310,12 +385,51 @@ spec fn Lineage.is_level(self, person_of: [Size?], first_entries: [Size]) -> Boo
     }
 }
 
+// Whether the step is a link, or leaves an entry that has no person yet, or stays in one person.
+spec fn is_followed(step: Step, person_of: [Size?]) -> Bool {
+  step.bond == :parent_of
+    or step.from < person_of.size
+      and step.to < person_of.size
+      and (person_of[step.from] is none or person_of[step.from] == person_of[step.to])
+}
+
+// Whether each entry that has been given to a person is joined by merges to that person's first.
+spec fn Lineage.is_joined(self, person_of: [Size?], first_entries: [Size]) -> Bool {
+  every side: List<Bool> {
+    if cuts_no_merge(@steps_from, side) {
+      every entry in 0..person_of.size {
+        if person_of[entry] is some(person) {
+          person < first_entries.size and side.get(entry) == side.get(first_entries[person])
+        }
+      }
+    }
+  }
+}
+
+spec fn starts_each_person(first_entries: [Size], person_of: [Size?]) -> Bool {
+  every person, first in first_entries { first < person_of.size and person_of[first] == person }
+}
+
 // Returns the person that each entry belongs to, and the first entry of each person.
 fn Lineage.find_people(self) -> (List<Size>, List<Size>) {
   claim @is_level(result.0.map(person => some(person)), result.1)
+  claim @is_joined(result.0.map(person => some(person)), result.1)
+  claim starts_each_person(result.1, result.0.map(person => some(person)))
+  claim every step: Step {
+    if holds(@steps_from, step) and step.bond == :same_as {
+      result.0[step.from] == result.0[step.to]
+    }
+  }
 
   var person_of = List<Size?>.filled(@steps_from.size, none), first_entries = List<Size>()
   for first in 0..@steps_from.size {
+    invariant @is_level(person_of, first_entries)
+    invariant @is_joined(person_of, first_entries)
+    invariant starts_each_person(first_entries, person_of)
+    invariant every step: Step {
+      if holds(@steps_from, step) { is_followed(step, person_of) }
+    }
+
     if person_of[first] is not none { continue }
     person = first_entries.size
     first_entries.push(first)
@@ -323,9 +437,29 @@ fn Lineage.find_people(self) -> (List<Size>, List<Size>) {
     var pending: List<Size> = [first]
     while pending.pop() is some(here) {
       invariant @is_level(person_of, first_entries)
+      invariant @is_joined(person_of, first_entries)
+      invariant starts_each_person(first_entries, person_of)
       invariant every entry in pending { entry < person_of.size and person_of[entry] == person }
+      invariant every step: Step {
+        if holds(@steps_from, step) { is_followed(step, person_of) or pending.has(step.from) }
+      }
 
-      for step in @steps_from[here] {
+      for index, step in @steps_from[here] {
+        invariant @is_level(person_of, first_entries)
+        invariant @is_joined(person_of, first_entries)
+        invariant starts_each_person(first_entries, person_of)
+        invariant person_of[here] == person
+        invariant every entry in pending { entry < person_of.size and person_of[entry] == person }
+        invariant every other: Step {
+          if holds(@steps_from, other) {
+            is_followed(other, person_of) or pending.has(other.from) or other.from == here
+          }
+        }
+
+        invariant every done in @steps_from[here][..index] { is_followed(done, person_of) }
+
+        prove holds(@steps_from, step)
+        prove if step.bond == :same_as { holds(@steps_from, step.reversed()) }
         if step.bond == :same_as and person_of[step.to] is none {
           person_of[step.to] = person
           pending.push(step.to)
