@@ -100,12 +100,20 @@ fn Audit.observe(edit self, name: Relative, history: History) {
   }
 
   for other, view in @views {
-    if view.held == held and view.shown != shown {
+    if view.held == held and not look_alike(view.shown, shown) {
       fail @violation("{name} and {other} show different trees for the same edits")
     }
   }
 
   @views[name] = View { held, shown }
+}
+
+// A Tree has no `==`, since one of its fields is only for proofs.
+fn look_alike(a: Tree, b: Tree) -> Bool {
+  a.people == b.people
+    and a.person_of == b.person_of
+    and a.set_aside == b.set_aside
+    and a.waiting == b.waiting
 }
 
 // This uses the library's search, so that it shares nothing with the code that keeps loops out.

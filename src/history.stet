@@ -75,6 +75,12 @@ pub fn History.withdrawals(self) -> Map<EditId, EditId> {
   withdrawals
 }
 
+pub spec fn is_ranked(items: [Edit]) -> Bool {
+  every later in 0..items.size {
+    every earlier in 0..later { ranks_before(items[earlier], items[later]) }
+  }
+}
+
 pub spec fn stands(all: [Edit], item: Edit) -> Bool {
   item.change.withdraws().is_empty()
     and every other in all { not other.change.withdraws().has(item.id) }
@@ -83,6 +89,7 @@ pub spec fn stands(all: [Edit], item: Edit) -> Bool {
 // The edits that are left once the withdrawals and their targets have canceled out.
 pub fn History.standing(self) -> List<Edit> {
   claim result == @edits.filter(item => stands(@edits, item))
+  claim is_ranked(result)
 
   withdrawals = @withdrawals()
   @edits.filter(item => item.change.withdraws().is_empty() and not withdrawals.has(item.id))

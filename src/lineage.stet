@@ -265,54 +265,69 @@ pub spec fn links_people(step: Step, person_of: [Size], parent: Size, child: Siz
   step.bond == :parent_of and person_of.get(step.from) == parent and person_of.get(step.to) == child
 }
 
-pub fn Lineage.kinship(self) -> Kinship {
-  claim result.person_of.size == @steps_from.size
-  claim every person in result.person_of { person < result.parents.size }
-  claim every person in 0..result.parents.size { result.person_of.has(person) }
-  claim nobody_is_own_ancestor(result.parents)
+// Whether the people and their parents are just what the graph's links and merges make them.
+pub spec fn is_kinship_of(steps_from: [List<Step>], kinship: Kinship) -> Bool {
+  Kinship { person_of, parents } = kinship
+  person_of.size == steps_from.size
+    and (every person in person_of { person < parents.size })
+    and (every person in 0..parents.size { person_of.has(person) })
+    and drops_nothing(steps_from, person_of, parents)
+    and has_links_for(steps_from, person_of, parents)
+    and has_merges_for(steps_from, person_of)
+}
 
-  // No link or merge is dropped.
-  claim every step: Step {
-    if holds(@steps_from, step) {
+spec fn drops_nothing(steps_from: [List<Step>], person_of: [Size], parents: [List<Size>]) -> Bool {
+  every step: Step {
+    if holds(steps_from, step) {
       match step.bond {
-        :parent_of => result.parents[result.person_of[step.to]].has(result.person_of[step.from])
-        :same_as => result.person_of[step.from] == result.person_of[step.to]
+        :parent_of => lists_link(parents, person_of, step)
+        :same_as => person_of.get(step.from) == person_of.get(step.to)
       }
     }
   }
+}
 
-  // None is made up: each parent has a link, and no person can be divided without cutting a merge.
-  claim every child in 0..result.parents.size {
-    every parent in result.parents[child] {
+// Whether each parent comes from a link.
+spec fn has_links_for(steps_from: [List<Step>], person_of: [Size], parents: [List<Size>]) -> Bool {
+  every child in 0..parents.size {
+    every parent in parents[child] {
       any step: Step {
-        holds(@steps_from, step) and links_people(step, result.person_of, parent, child)
+        holds(steps_from, step) and links_people(step, person_of, parent, child)
       }
     }
   }
+}
 
-  claim every side: List<Bool> {
-    if cuts_no_merge(@steps_from, side) {
-      every a in 0..side.size {
-        every b in 0..side.size {
-          if result.person_of[a] == result.person_of[b] { side[a] == side[b] }
+// Whether no person can be divided without cutting a merge.
+spec fn has_merges_for(steps_from: [List<Step>], person_of: [Size]) -> Bool {
+  every side: List<Bool> {
+    if cuts_no_merge(steps_from, side) {
+      every a, first in person_of {
+        every b, second in person_of {
+          if first == second { side.get(a) == side.get(b) }
         }
       }
     }
   }
+}
+
+pub fn Lineage.kinship(self) -> Kinship {
+  claim is_kinship_of(@steps_from, result)
+  claim nobody_is_own_ancestor(result.parents)
 
   (person_of, first_entries) = @find_people()
   spec generations = first_entries.map(entry => @generations[entry])
   var parents = List.filled(first_entries.size, List<Size>())
   for from, steps in @steps_from {
     invariant parents_come_first(parents, generations)
-    invariant @has_links_for(parents, person_of)
+    invariant has_links_for(@steps_from, person_of, parents)
     invariant every done: Step {
       if holds(@steps_from, done) and done.from < from { lists_link(parents, person_of, done) }
     }
 
     for index, step in steps {
       invariant parents_come_first(parents, generations)
-      invariant @has_links_for(parents, person_of)
+      invariant has_links_for(@steps_from, person_of, parents)
       invariant every done: Step {
         if holds(@steps_from, done) and done.from < from { lists_link(parents, person_of, done) }
       }
@@ -334,16 +349,6 @@ pub fn Lineage.kinship(self) -> Kinship {
   }
 
   Kinship { person_of, parents }
-}
-
-spec fn Lineage.has_links_for(self, parents: [List<Size>], person_of: [Size]) -> Bool {
-  every child in 0..parents.size {
-    every parent in parents[child] {
-      any step: Step {
-        holds(@steps_from, step) and links_people(step, person_of, parent, child)
-      }
-    }
-  }
 }
 
 spec fn lists_link(parents: [List<Size>], person_of: [Size], step: Step) -> Bool {

@@ -1,8 +1,16 @@
 // The tree that a history shows. It's worked out afresh from the edits in order of rank, so it
 // depends on nothing else.
-import ./edits { Edit, EditId, Entry, name_field }
-import ./history { History }
-import ./lineage { Bond, Lineage, Step, nobody_is_own_ancestor }
+part proofs/tree
+
+import ./edits { Edit, EditId, Entry, name_field, ranks_before }
+import ./history { History, is_ranked, stands }
+import ./lineage {
+  Bond, Kinship, Lineage, Step, cuts_no_merge, holds, is_kinship_of, nobody_is_own_ancestor,
+}
+import ./meaning {
+  accounts_for, are_joined, explains, has_to_wait, is_added, is_real_loop, links, shows_entries,
+  shows_links, shows_merges, states,
+}
 
 pub data Detail { value: Text, source: EditId }
 
@@ -20,11 +28,24 @@ pub type Tree {
   pub readonly people: List<Person>,
   pub readonly person_of: Map<Entry, Size>,
   pub readonly set_aside: List<SetAside>,
-  pub readonly waiting: List<EditId>,  // These name an entry that hasn't arrived yet.
+  pub readonly waiting: List<EditId>,             // These name an entry that hasn't arrived yet.
+  pub readonly in_effect: ProofOnly<List<Edit>>,  // These are neither set aside nor waiting.
 }
   claim nobody_is_own_ancestor(@people.map(person => person.parents))
 
-pub fn Tree.of(history: History) -> Tree { build(history.standing()) }
+pub fn Tree.of(history: History) -> Tree {
+  spec standing = history.edits.filter(item => stands(history.edits, item))
+
+  // An edit is left out only if it's withdrawn, waits for an entry, or would close a loop.
+  claim accounts_for(standing, result.in_effect, result.set_aside, result.waiting)
+
+  // The tree shows all that the other edits say, and nothing else.
+  claim shows_entries(standing, result.people, result.person_of)
+  claim shows_merges(result.in_effect, result.person_of)
+  claim shows_links(result.in_effect, result.people, result.person_of)
+
+  build(history.standing())
+}
 
 // Copies that hold the same edits show the same tree, set aside the same edits and give the same
 // reasons.
@@ -56,30 +77,17 @@ pub proof fn separation_undoes_merges(separated: History, never_merged: History,
 }
 
 fn build(ranked: [Edit]) -> Tree {
+  proved require is_ranked(ranked)
+  claim accounts_for(ranked, result.in_effect, result.set_aside, result.waiting)
+  claim shows_entries(ranked, result.people, result.person_of)
+  claim shows_merges(result.in_effect, result.person_of)
+  claim shows_links(result.in_effect, result.people, result.person_of)
+
   numbers = number_entries(ranked)
   entries = numbers.keys()
-  var graph = Lineage(entries.size), set_aside = List<SetAside>(), waiting = List<EditId>()
-
-  // The earlier edit goes in first, so it's always the later one that's set aside.
-  for cause, item in ranked {
-    if not item.change.names_only(entry => numbers.has(entry)) {
-      waiting.push(item.id)
-    } else if tie_of(item, cause, numbers) is some(tie) and graph.add(tie) is some(ring) {
-      set_aside.push(SetAside {
-        id: item.id,
-        ring: ring.map(step => fact_of(step, entries, ranked)),
-      })
-    }
-  }
-
+  Outcome { graph, set_aside, waiting, in_effect } = apply(ranked, numbers, entries)
   kinship = graph.kinship()
-  var person_of = Map<Entry, Size>()
-  var members = List.filled(kinship.parents.size, List<Entry>())
-  for number, entry in entries {
-    person_of[entry] = kinship.person_of[number]
-    members[kinship.person_of[number]].push(entry)
-  }
-
+  (person_of, members) = group_entries(entries, kinship)
   details = latest_details(ranked, person_of, members.size)
   people = List.filled_by(members.size, at => Person {
     entries: members[at],
@@ -89,16 +97,112 @@ fn build(ranked: [Edit]) -> Tree {
 
   // This carries the graph's claim that there's no loop over to the tree.
   prove people.map(person => person.parents) == kinship.parents
-  Tree { people, person_of, set_aside, waiting }
+  proof merges_are_shown(graph.steps_from, kinship, in_effect, entries, person_of)
+  proof links_are_shown(graph.steps_from, kinship, in_effect, entries, person_of, people)
+  Tree { people, person_of, set_aside, waiting, in_effect }
 }
 
 fn number_entries(ranked: [Edit]) -> Map<Entry, Size> {
+  claim every entry: Entry { result.has(entry) == is_added(ranked, entry) }
+  claim every at, pair in result.entry_list() { pair.value == at }
+
   var numbers = Map<Entry, Size>()
-  for item in ranked {
+  for done, item in ranked {
+    invariant every entry: Entry { numbers.has(entry) == is_added(ranked[..done], entry) }
+    invariant every at, pair in numbers.entry_list() { pair.value == at }
+
     if item.change is :add(entry, _) and not numbers.has(entry) { numbers[entry] = numbers.size }
   }
 
   numbers
+}
+
+// What became of the edits. The graph has the links and merges among those in effect.
+data Outcome {
+  graph: Lineage,
+  set_aside: List<SetAside>,
+  waiting: List<EditId>,
+  in_effect: ProofOnly<List<Edit>>,
+}
+
+// The earlier edit goes in first, so it's always the later one that's set aside.
+fn apply(ranked: [Edit], numbers: Map<Entry, Size>, entries: [Entry]) -> Outcome {
+  proved require is_ranked(ranked)
+  proved require every entry: Entry { numbers.has(entry) == is_added(ranked, entry) }
+  proved require every entry, number in numbers { entries.get(number) == entry }
+  claim accounts_for(ranked, result.in_effect, result.set_aside, result.waiting)
+  claim is_graph_of(result.graph.steps_from, result.in_effect, entries)
+
+  var graph = Lineage(entries.size), set_aside = List<SetAside>(), waiting = List<EditId>()
+  spec var in_effect = List<Edit>()
+  for cause, item in ranked {
+    invariant graph.steps_from.size == entries.size
+    invariant has_causes(graph.steps_from, ranked[..cause], in_effect, entries)
+    invariant has_steps_for(graph.steps_from, in_effect, entries)
+    invariant in_effect.size <= cause
+    invariant every done in in_effect {
+      ranked[..cause].has(done) and not has_to_wait(ranked, done)
+    }
+
+    invariant every done in ranked[..cause] {
+      if has_to_wait(ranked, done) {
+        waiting.has(done.id)
+      } else {
+        in_effect.has(done) or any aside in set_aside { explains(aside, done, in_effect) }
+      }
+    }
+
+    invariant every aside in set_aside {
+      any done in ranked[..cause] { explains(aside, done, in_effect) }
+    }
+
+    invariant every id in waiting {
+      any done in ranked { done.id == id and has_to_wait(ranked, done) }
+    }
+
+    prove not ranked[..cause].has(item)
+    if not item.change.names_only(entry => numbers.has(entry)) {
+      waiting.push(item.id)
+    } else if tie_of(item, cause, numbers) is some(tie) and graph.add(tie) is some(ring) {
+      aside = SetAside { id: item.id, ring: ring.map(step => fact_of(step, entries, ranked)) }
+      proof ring_is_real(graph.steps_from, tie, ring, aside.ring, ranked, in_effect, entries)
+      prove explains(aside, item, in_effect)
+      set_aside.push(aside)
+    } else {
+      proof loops_stay_real(in_effect, item)
+      spec in_effect = in_effect + [item]
+    }
+  }
+
+  Outcome { graph, set_aside, waiting, in_effect: proof_only(in_effect) }
+}
+
+// Returns the person that each entry belongs to, and the entries of each person.
+fn group_entries(entries: [Entry], kinship: Kinship) -> (Map<Entry, Size>, List<List<Entry>>) {
+  proved require kinship.person_of.size == entries.size
+  proved require every a in 0..entries.size {
+    every b in 0..a { entries[a] != entries[b] }
+  }
+
+  claim result.1.size == kinship.parents.size
+  claim is_placed(entries, kinship.person_of, result.0)
+  claim every at, listed in result.1 {
+    every entry: Entry { listed.has(entry) == (result.0.get(entry) == at) }
+  }
+
+  var person_of = Map<Entry, Size>()
+  var members = List.filled(kinship.parents.size, List<Entry>())
+  for number, entry in entries {
+    invariant is_placed(entries[..number], kinship.person_of, person_of)
+    invariant every at, listed in members {
+      every other: Entry { listed.has(other) == (person_of.get(other) == at) }
+    }
+
+    person_of[entry] = kinship.person_of[number]
+    members[kinship.person_of[number]].push(entry)
+  }
+
+  (person_of, members)
 }
 
 fn tie_of(item: Edit, cause: Size, numbers: Map<Entry, Size>) -> Step? {
