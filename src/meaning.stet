@@ -1,6 +1,6 @@
 // What a list of edits means, in the words that the claims on a tree use. None of this is run.
 import ./edits { Edit, EditId, Entry, ranks_before }
-import ./tree { Fact, Person, SetAside }
+import ./tree { Detail, Fact, Person, SetAside }
 
 pub spec fn is_added(items: [Edit], entry: Entry) -> Bool {
   any item in items { item.change is :add(added, _) and added == entry }
@@ -129,6 +129,31 @@ pub spec fn shows_links(in_effect: [Edit], people: [Person], person_of: Map<Entr
   every child, person in people {
     every parent: Size {
       person.parents.has(parent) == any item in in_effect { links(item, person_of, parent, child) }
+    }
+  }
+}
+
+// The last value that these edits give to this field of any of these entries.
+pub spec fn last_given(items: [Edit], entries: [Entry], field: Text) -> Detail? {
+  last = items.last() else return none
+  match last.change {
+    :add(entry, value) if field == "name" and entries.has(entry) => Detail {
+      value,
+      source: last.id,
+    }
+    :set(entry, which, value) if field == which and entries.has(entry) => Detail {
+      value,
+      source: last.id,
+    }
+    else => last_given(items[..items.size - 1], entries, field)
+  }
+}
+
+// Whether each person has the last value that was given to any of their own entries, and no other.
+pub spec fn shows_details(items: [Edit], people: [Person]) -> Bool {
+  every person in people {
+    every field: Text {
+      person.details.get(field) == last_given(items, person.entries, field)
     }
   }
 }

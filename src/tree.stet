@@ -8,8 +8,8 @@ import ./lineage {
   Bond, Kinship, Lineage, Step, cuts_no_merge, holds, is_kinship_of, nobody_is_own_ancestor,
 }
 import ./meaning {
-  accounts_for, are_joined, explains, has_to_wait, is_added, is_real_loop, links, shows_entries,
-  shows_links, shows_merges, states,
+  accounts_for, are_joined, explains, has_to_wait, is_added, is_real_loop, last_given, links,
+  shows_details, shows_entries, shows_links, shows_merges, states,
 }
 
 pub data Detail { value: Text, source: EditId }
@@ -43,6 +43,7 @@ pub fn Tree.of(history: History) -> Tree {
   claim shows_entries(standing, result.people, result.person_of)
   claim shows_merges(result.in_effect, result.person_of)
   claim shows_links(result.in_effect, result.people, result.person_of)
+  claim shows_details(standing, result.people)
 
   build(history.standing())
 }
@@ -82,13 +83,14 @@ fn build(ranked: [Edit]) -> Tree {
   claim shows_entries(ranked, result.people, result.person_of)
   claim shows_merges(result.in_effect, result.person_of)
   claim shows_links(result.in_effect, result.people, result.person_of)
+  claim shows_details(ranked, result.people)
 
   numbers = number_entries(ranked)
   entries = numbers.keys()
   Outcome { graph, set_aside, waiting, in_effect } = apply(ranked, numbers, entries)
   kinship = graph.kinship()
   (person_of, members) = group_entries(entries, kinship)
-  details = latest_details(ranked, person_of, members.size)
+  details = latest_details(ranked, person_of, members)
   people = List.filled_by(members.size, at => Person {
     entries: members[at],
     details: details[at],
@@ -186,17 +188,13 @@ fn group_entries(entries: [Entry], kinship: Kinship) -> (Map<Entry, Size>, List<
 
   claim result.1.size == kinship.parents.size
   claim is_placed(entries, kinship.person_of, result.0)
-  claim every at, listed in result.1 {
-    every entry: Entry { listed.has(entry) == (result.0.get(entry) == at) }
-  }
+  claim lists_members(result.1, result.0)
 
   var person_of = Map<Entry, Size>()
   var members = List.filled(kinship.parents.size, List<Entry>())
   for number, entry in entries {
     invariant is_placed(entries[..number], kinship.person_of, person_of)
-    invariant every at, listed in members {
-      every other: Entry { listed.has(other) == (person_of.get(other) == at) }
-    }
+    invariant lists_members(members, person_of)
 
     person_of[entry] = kinship.person_of[number]
     members[kinship.person_of[number]].push(entry)
@@ -236,10 +234,15 @@ fn fact_of(step: Step, entries: [Entry], ranked: [Edit]) -> Fact {
 fn latest_details(
   ranked: [Edit],
   person_of: Map<Entry, Size>,
-  person_count: Size,
+  members: [List<Entry>],
 ) -> List<Map<Text, Detail>> {
-  var details = List.filled(person_count, Map<Text, Detail>())
-  for item in ranked {
+  proved require lists_members(members, person_of)
+  claim are_latest(result, ranked, members)
+
+  var details = List.filled(members.size, Map<Text, Detail>())
+  for done, item in ranked {
+    invariant are_latest(details, ranked[..done], members)
+
     if item.change.assignment() is some(given) and person_of.get(given.entry) is some(person) {
       details[person][given.field] = Detail { value: given.value, source: item.id }
     }

@@ -56,6 +56,20 @@ spec fn is_placed(entries: [Entry], by_number: [Size], by_name: Map<Entry, Size>
     }
 }
 
+spec fn lists_members(members: [List<Entry>], person_of: Map<Entry, Size>) -> Bool {
+  every at, listed in members {
+    every entry: Entry { listed.has(entry) == (person_of.get(entry) == at) }
+  }
+}
+
+spec fn are_latest(details: [Map<Text, Detail>], done: [Edit], members: [List<Entry>]) -> Bool {
+  details.size == members.size and every at in 0..members.size {
+    every field: Text {
+      details[at].get(field) == last_given(done, members[at], field)
+    }
+  }
+}
+
 // A loop in the graph is a loop among the edits, once its steps are put as facts.
 proof fn ring_is_real(
   steps_from: [List<Step>],
