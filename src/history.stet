@@ -86,9 +86,11 @@ pub spec fn stands(all: [Edit], item: Edit) -> Bool {
     and every other in all { not other.change.withdraws().has(item.id) }
 }
 
+pub spec fn standing_in(all: [Edit]) -> [Edit] { all.filter(item => stands(all, item)) }
+
 // The edits that are left once the withdrawals and their targets have canceled out.
 pub fn History.standing(self) -> List<Edit> {
-  claim result == @edits.filter(item => stands(@edits, item))
+  claim result == standing_in(@edits)
   claim is_ranked(result)
 
   withdrawals = @withdrawals()
@@ -103,7 +105,7 @@ pub proof fn withdrawn_edits_leave_no_trace(all: [Edit], rest: [Edit], undo: Edi
   }
 
   require rest == all.filter(item => item != undo and not undo.change.withdraws().has(item.id))
-  claim all.filter(item => stands(all, item)) == rest.filter(item => stands(rest, item))
+  claim standing_in(all) == standing_in(rest)
 
   filters_combine(
     all,

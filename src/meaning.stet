@@ -102,6 +102,29 @@ pub proof fn only_merges_join(items: [Edit], mark: fn(Entry) -> Int) {
   if items.size > 0 { only_merges_join(items[..items.size - 1], mark) }
 }
 
+pub proof fn more_merges_join_more(few: [Edit], more: [Edit], first: Entry, second: Entry) {
+  require every item in few {
+    if item.change is :merge(_, _) { more.has(item) }
+  }
+
+  claim if are_joined(few, first, second) { are_joined(more, first, second) }
+
+  merges_join(more)
+  only_merges_join(few, entry => if are_joined(more, first, entry) { 1 } else { 0 })
+}
+
+pub proof fn one_more_merge(items: [Edit], item: Edit, a: Entry, b: Entry) {
+  require item.change == :merge(a, b)
+  claim every x: Entry {
+    every y: Entry {
+      are_joined(items + [item], x, y)
+        == (are_joined(items, x, y)
+          or are_joined(items, x, a) and are_joined(items, b, y)
+          or are_joined(items, x, b) and are_joined(items, a, y))
+    }
+  }
+}
+
 // Whether each entry that was added belongs to just one person, and each person has an entry.
 pub spec fn shows_entries(items: [Edit], people: [Person], person_of: Map<Entry, Size>) -> Bool {
   (every entry: Entry { person_of.has(entry) == is_added(items, entry) })
@@ -154,6 +177,32 @@ pub spec fn shows_details(items: [Edit], people: [Person]) -> Bool {
   every person in people {
     every field: Text {
       person.details.get(field) == last_given(items, person.entries, field)
+    }
+  }
+}
+
+// Whether withdrawing these ids parts the two entries. They have to be merges, the merges that are
+// left mustn't join the two, and sparing any one of them would.
+pub spec fn parts(items: [Edit], ids: [EditId], first: Entry, second: Entry) -> Bool {
+  (every id in ids {
+    any item in items { item.id == id and item.change is :merge(_, _) }
+  })
+    and not are_joined(without(items, ids), first, second)
+    and if has_unique_ids(items) {
+      every item in items {
+        if ids.has(item.id) { are_joined(without(items, ids) + [item], first, second) }
+      }
+    }
+}
+
+pub spec fn without(items: [Edit], ids: [EditId]) -> [Edit] {
+  items.filter(item => not ids.has(item.id))
+}
+
+pub spec fn has_unique_ids(items: [Edit]) -> Bool {
+  every a in items {
+    every b in items {
+      if a.id == b.id { a == b }
     }
   }
 }

@@ -1,7 +1,10 @@
 // Turns what a relative asks for into an edit, going by what their own copy holds.
+part proofs/requests
+
 import graph { UnionFind }
-import ./edits { Change, Edit, EditId, Entry, Relative }
-import ./history { History }
+import ./edits { Change, Edit, EditId, Entry, Relative, ranks_before }
+import ./history { History, standing_in }
+import ./meaning { are_joined, has_unique_ids, is_added, parts, without }
 import ./tree { Fact, Tree }
 
 // An entry in a request stands for the whole person that it's part of, but the edit stays with that
@@ -24,9 +27,42 @@ pub type Refusal =
 
 pub fn entry_name(author: Str, tag: Str) -> Entry { "{author}/{tag}" }
 
+// Whether the change is the one that was asked for.
+pub spec fn is_answer(held: [Edit], request: Request, change: Change) -> Bool {
+  match request {
+    :add(_, name) => change is :add(entry, given) and given == name and not is_added(held, entry)
+    :set(entry, field, value) => change == :set(entry, field, value)
+    :link(parent, child) => change == :link(parent, child)
+    :unlink(parent, child) => change is :unlink(a, b, _) and a == parent and b == child
+    :merge(first, second) => change == :merge(first, second)
+    :separate(first, second) => change is :separate(a, b, merges)
+      and a == first
+      and b == second
+      and merges.size > 0
+      and parts(standing_in(held), merges, first, second)
+  }
+}
+
+spec fn can_separate(held: [Edit], first: Entry, second: Entry) -> Bool {
+  first != second
+    and is_added(held, first)
+    and is_added(held, second)
+    and are_joined(standing_in(held), first, second)
+}
+
 // Fails with a Refusal if the request makes no sense on this copy. That includes a link or a merge
 // that would be set aside at once, since its author is still here to be told.
 pub fn edit_for(history: History, author: Relative, request: Request) -> Edit {
+  claim if succeeds { is_answer(history.edits, request, result.change) }
+  claim if succeeds {
+    result.id.author == author
+      and every held in history.edits { ranks_before(held, result) and held.id != result.id }
+  }
+
+  claim if request is :separate(first, second) and can_separate(history.edits, first, second) {
+    succeeds
+  }
+
   made = history.next_edit(author, change_for(history, author, request))
   if made.change is :link(_, _) | :merge(_, _) {
     var trial = history
@@ -40,6 +76,11 @@ pub fn edit_for(history: History, author: Relative, request: Request) -> Edit {
 }
 
 fn change_for(history: History, author: Relative, request: Request) -> Change {
+  claim if succeeds { is_answer(history.edits, request, result) }
+  claim if request is :separate(first, second) and can_separate(history.edits, first, second) {
+    succeeds
+  }
+
   match request {
     :add(tag, name) => {
       entry = entry_name(author, tag)
@@ -101,28 +142,68 @@ fn links_between(history: History, parent: Entry, child: Entry) -> List<EditId> 
   })
 }
 
-// Goes through the merges in order, and picks each one that would make the two entries one person.
-// Those that aren't in effect come last. They count, or one could take effect and join the two
-// again.
+// Merges that aren't in effect count, or one could take effect and join the two again. They come
+// last, so that they're withdrawn in preference to the others.
 fn merges_between(history: History, first: Entry, second: Entry) -> List<EditId> {
+  proved require first != second
+  claim parts(standing_in(history.edits), result, first, second)
+  claim if result.is_empty() { not are_joined(standing_in(history.edits), first, second) }
+
   shown = Tree.of(history)
   idle = Set.of(shown.waiting + shown.set_aside.map(aside => aside.id))
-  merges = history.standing().filter(item => item.change is :merge(_, _))
+  merges = history.standing()
+    .filter(item => item.change is :merge(_, _))
+    .sorted_by(merge => idle.has(merge.id))
+  picked = pick_merges(merges, first, second)
+  proof only_merges_matter(merges, standing_in(history.edits), picked, first, second)
+  picked
+}
+
+// Goes through the merges in order, and picks each one that would make the two entries one person.
+fn pick_merges(merges: [Edit], first: Entry, second: Entry) -> List<EditId> {
+  proved require first != second
+  claim parts(merges, result, first, second)
 
   var numbers = Map<Entry, Size>.of_pairs([(first, 0), (second, 1)])
   var people = UnionFind(), picked = List<EditId>()
-  for item in merges.sorted_by(merge => idle.has(merge.id)) {
+  spec var spared = List<Edit>()
+  for at, item in merges {
+    invariant numbers.get(first) == 0 and numbers.get(second) == 1
+    invariant people.smallest_in_set(0) == 0 and people.smallest_in_set(1) == 1
+    invariant tracks(people, numbers, spared)
+    invariant is_divided(merges[..at], spared, picked, first, second)
+
     :merge(a, b) = item.change else panic("only merges were kept")
-    left = people.find(numbers.get_or_insert(a, numbers.size))
-    right = people.find(numbers.get_or_insert(b, numbers.size))
+    left = find_group(edit people, edit numbers, a, proof_only(spared))
+    right = find_group(edit people, edit numbers, b, proof_only(spared))
 
     // A set's root is its lowest number, so `first` and `second` stay the roots of theirs.
     if (left, right) is (0, 1) | (1, 0) {
+      prove bridges(spared, item, first, second)
       picked.push(item.id)
     } else {
+      proof meaning.one_more_merge(spared, item, a, b)
       _ = people.union(left, right)
+      spec spared = spared + [item]
     }
   }
 
+  proof picked_merges_part(merges, spared, picked, first, second)
   picked
+}
+
+// Returns the root of the entry's set, and first gives the entry a number if it has none.
+fn find_group(
+  edit people: UnionFind,
+  edit numbers: Map<Entry, Size>,
+  entry: Entry,
+  spared: ProofOnly<List<Edit>>,
+) -> Size {
+  proved require tracks(people, numbers, spared)
+  claim tracks(people, numbers, spared) and people.has_same_roots(old people)
+  claim every other, number in old numbers { numbers.get(other) == number }
+  claim numbers.get(entry) is some(number) and result == people.smallest_in_set(number)
+  claim result == people.smallest_in_set(result) and result < numbers.size
+
+  people.find(numbers.get_or_insert(entry, numbers.size))
 }

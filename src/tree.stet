@@ -3,7 +3,7 @@
 part proofs/tree
 
 import ./edits { Edit, EditId, Entry, name_field, ranks_before }
-import ./history { History, is_ranked, stands }
+import ./history { History, is_ranked, standing_in }
 import ./lineage {
   Bond, Kinship, Lineage, Step, cuts_no_merge, holds, is_kinship_of, nobody_is_own_ancestor,
 }
@@ -34,7 +34,7 @@ pub type Tree {
   claim nobody_is_own_ancestor(@people.map(person => person.parents))
 
 pub fn Tree.of(history: History) -> Tree {
-  spec standing = history.edits.filter(item => stands(history.edits, item))
+  spec standing = standing_in(history.edits)
 
   // An edit is left out only if it's withdrawn, waits for an entry, or would close a loop.
   claim accounts_for(standing, result.in_effect, result.set_aside, result.waiting)
