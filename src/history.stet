@@ -31,6 +31,7 @@ pub fn History.add(edit self, item: Edit) {
   claim every held in old @edits { @edits.has(held) }
   claim every held in @edits { held == item or (old @edits).has(held) }
   claim if (old self).has(item) { @edits == old @edits } else { @edits.has(item) }
+  claim if every held in old @edits { ranks_before(held, item) } { @edits == old @edits + [item] }
 
   if not @has(item) { @edits.insert(@position(item), item) }
 }

@@ -3,7 +3,7 @@ part proofs/requests
 
 import graph { UnionFind }
 import ./edits { Change, Edit, EditId, Entry, Relative, ranks_before }
-import ./history { History, standing_in }
+import ./history { History, standing_in, stands }
 import ./meaning { are_joined, has_unique_ids, is_added, parts, without }
 import ./tree { Fact, Tree }
 
@@ -73,6 +73,62 @@ pub fn edit_for(history: History, author: Relative, request: Request) -> Edit {
   }
 
   made
+}
+
+// Once a copy has added the edit that `separate` makes, the two entries are different people.
+pub proof fn separate_parts_entries(
+  before: History,
+  after: History,
+  made: Edit,
+  first: Entry,
+  second: Entry,
+) {
+  require edit_for(before, made.id.author, :separate(first, second)) returns answer
+    and answer == made
+  require has_unique_ids(before.edits),
+    is_added(standing_in(before.edits), first),
+    is_added(standing_in(before.edits), second)
+  require after.edits == before.edits + [made]
+  claim if Tree.of(after) returns shown {
+    shown.person_of.get(first) is some(one)
+      and shown.person_of.get(second) is some(other)
+      and one != other
+  }
+
+  left = without(standing_in(before.edits), made.change.withdraws())
+  prove every item in standing_in(after.edits) { left.has(item) }
+  prove every item in standing_in(before.edits) {
+    if item.change is :add(_, _) {
+      stands(after.edits, item) and standing_in(after.edits).has(item)
+    }
+  }
+
+  if Tree.of(after) returns shown {
+    meaning.more_merges_join_more(shown.in_effect, left, first, second)
+  }
+}
+
+// On any copy that comes to hold that edit and those that its author held, the tree is just what it
+// would be if the merges that it withdraws had never been made.
+pub proof fn separate_undoes_merges(
+  asker: History,
+  made: Edit,
+  first: Entry,
+  second: Entry,
+  separated: History,
+  never_merged: History,
+) {
+  require edit_for(asker, made.id.author, :separate(first, second)) returns answer
+    and answer == made
+  require has_unique_ids(separated.edits), separated.edits.has(made)
+  require every item in asker.edits { separated.edits.has(item) }
+  require never_merged.edits
+    == separated.edits.filter(item => item != made and not made.change.withdraws().has(item.id))
+  claim if Tree.of(separated) returns after and Tree.of(never_merged) returns before {
+    identical(after, before)
+  }
+
+  tree.separation_undoes_merges(separated, never_merged, made)
 }
 
 fn change_for(history: History, author: Relative, request: Request) -> Change {
