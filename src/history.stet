@@ -36,6 +36,52 @@ pub fn History.add(edit self, item: Edit) {
   if not @has(item) { @edits.insert(@position(item), item) }
 }
 
+// Whether the edit is among these, with no repeat of it before it.
+pub spec fn comes_first(items: [Edit], item: Edit) -> Bool {
+  any at in 0..items.size {
+    items[at] == item and every earlier in 0..at { not is_same_rank(items[earlier], item) }
+  }
+}
+
+// Whether a history would hold these edits after it was given those in `added`.
+pub spec fn is_replay(held: [Edit], added: [Edit]) -> Bool {
+  (every item: Edit { held.has(item) == comes_first(added, item) }) and every item in added {
+    any kept in held { is_same_rank(kept, item) }
+  }
+}
+
+// `added` is what it has been given so far.
+pub fn History.add_all(edit self, items: [Edit], added: ProofOnly<List<Edit>>) {
+  proved require is_replay(@edits, added)
+  claim is_replay(@edits, added + items)
+  claim every held in old @edits { @edits.has(held) }
+  claim if items is [item] and every held in old @edits { ranks_before(held, item) } {
+    @edits == old @edits + [item]
+  }
+
+  spec start = @edits
+  for done, item in items {
+    invariant is_replay(@edits, added + items[..done])
+    invariant every held in start { @edits.has(held) }
+    invariant if done == 0 { @edits == start }
+    invariant if done == 1 and every held in start { ranks_before(held, items[0]) } {
+      @edits == start + [items[0]]
+    }
+
+    proof one_more_comes_first(added + items[..done], item)
+    prove added + items[..done] + [item] == added + items[..done + 1]
+    @add(item)
+  }
+}
+
+proof fn one_more_comes_first(items: [Edit], next: Edit) {
+  claim every item: Edit {
+    comes_first(items + [next], item)
+      == (comes_first(items, item)
+        or item == next and every other in items { not is_same_rank(other, next) })
+  }
+}
+
 // Makes the author's next edit, which ranks after all that are held. It doesn't add it.
 pub fn History.next_edit(self, author: Relative, change: Change) -> Edit {
   claim result.id.author == author and result.change == change

@@ -143,6 +143,19 @@ pub proof fn appending_adds_records(saved: [u8], more: [u8]) {
   }
 }
 
+pub proof fn truncating_keeps_records(saved: [u8]) {
+  decreases saved.size
+  claim is_intact(saved[..intact_size(saved)])
+    and bodies(saved[..intact_size(saved)]) == bodies(saved)
+
+  if first_end(saved) is some(end) {
+    kept = saved[..intact_size(saved)]
+    prove first_end(kept) == end
+    prove kept[end..] == saved[end..][..intact_size(saved[end..])]
+    truncating_keeps_records(saved[end..])
+  }
+}
+
 pub proof fn cutting_drops_last_records(cut: [u8], whole: [u8]) {
   require cut.is_prefix_of(whole)
   decreases cut.size

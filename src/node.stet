@@ -1,6 +1,6 @@
 // The rules that one copy follows. It reaches its disk and its peers only through the two ports.
 import ./edits { Edit, Relative }
-import ./history { History }
+import ./history { History, is_replay }
 import ./journal
 import ./requests { Request }
 import ./sync { Message }
@@ -27,24 +27,53 @@ pub type Node {
   pub readonly history: History,
   peers: List<Relative>,
   next_peer: Size = 0,
+  pub readonly saved: ProofOnly<List<u8>>,  // What it loaded, and what it has appended since.
+  pub readonly saved_edits: ProofOnly<List<Edit>>,
 }
+  // Its history is just what a restart would read back.
+  claim journal.is_intact(@saved)
+  claim if journal.is_readable(@saved) { journal.holds(@saved, @saved_edits) }
+  claim is_replay(@history.edits, @saved_edits)
 
 // Starts from what was saved, which is nothing the first time.
 pub fn Node.start(name: Relative, peers: [Relative]) -> Node {
-  saved = journal.decode(Storage.load())
+  claim if succeeds {
+    any Storage.load returned loaded { result.saved == loaded[..journal.intact_size(loaded)] }
+  }
+
+  claim if succeeds { Storage.truncate(result.saved.size) called }
+
+  loaded = Storage.load()
+  found = journal.decode(loaded)
 
   // Later records would be unreadable if they came after half of one.
-  Storage.truncate(saved.intact_size)
+  Storage.truncate(found.intact_size)
+  proof journal.truncating_keeps_records(loaded)
   var history = History()
-  for item in saved.edits { history.add(item) }
-  Node { name, history, peers: copy peers }
+  history.add_all(found.edits, proof_only([]))
+  Node {
+    name,
+    history,
+    peers: copy peers,
+    saved: proof_only(loaded[..found.intact_size]),
+    saved_edits: proof_only(found.edits),
+  }
+}
+
+// Whether a save has returned that held just these edits.
+spec fn was_saved(items: [Edit]) -> Bool {
+  any Storage.append(records) returned _ { journal.holds(records, items) }
 }
 
 // Makes an edit for the copy's owner, and tells the peers. Returning is what confirms it.
 pub fn Node.ask(edit self, request: Request) -> Edit {
   // If a peer could hear of an edit that a crash then lost, its number would be used twice.
-  claim before Wire.send(_) { Storage.append returned _ }
-  claim if succeeds { Storage.append returned _ }
+  claim before Wire.send(envelope) { envelope.message is :edits(items) and was_saved(items) }
+  claim if succeeds { was_saved([result]) }
+  claim if succeeds { @history.edits == old @history.edits + [result] }
+  claim if succeeds {
+    requests.is_answer(old @history.edits, request, result.change)
+  }
 
   made = requests.edit_for(@history, @name, request)
   @keep([made])
@@ -74,10 +103,14 @@ pub fn Node.receive(edit self, from: Relative, message: Message) {
 
 // A running node's history only grows here, so it never shows or sends an edit that isn't saved.
 fn Node.keep(edit self, items: [Edit]) {
-  claim before History.add(_, _) { Storage.append returned _ }
+  claim before History.add(_, _) { was_saved(items) }
 
-  Storage.append(journal.encode(items))
-  for item in items { @history.add(item) }
+  records = journal.encode(items)
+  Storage.append(records)
+  @history.add_all(items, @saved_edits)
+  proof journal.appending_adds_records(@saved, records)
+  @saved = proof_only(@saved + records)
+  @saved_edits = proof_only(@saved_edits + items)
 }
 
 fn Node.send(self, to: Relative, take message: Message) {
