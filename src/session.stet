@@ -1,10 +1,11 @@
 // Runs a script's commands on a simulator, and returns the lines that each one prints.
 import ./edits { Relative }
+import ./machine { NotRunning }
 import ./node { PowerCut }
 import ./report { indented }
 import ./requests { Refusal, Request }
 import ./script { Action, Command, Mistake }
-import ./simulator { NotRunning, Simulator }
+import ./simulator { Simulator }
 
 pub type Session { seed: Int, pub readonly simulator: Simulator? = none }
 

@@ -1,3 +1,4 @@
+import ./machine { NotRunning }
 import ./network { Faults }
 
 fn three_relatives(seed: Int = 1) -> Simulator { Simulator(["ann", "bo", "cy"], seed) }
