@@ -3,7 +3,7 @@ import ./node { PowerCut, Storage }
 
 pub type Percent = Int where 0 <= it <= 100
 
-pub type SimulatedDisk { contents: List<u8> = [], next_cut: Percent? = none }
+pub type SimulatedDisk { pub readonly contents: List<u8> = [], next_cut: Percent? = none }
 
 pub fn SimulatedDisk.new() -> SimulatedDisk { SimulatedDisk {} }
 

@@ -42,6 +42,12 @@ pub spec fn holds(saved: [u8], items: [Edit]) -> Bool {
     and every at, item in items { bytes.spells(bodies(saved)[at], item) }
 }
 
+// Whether the first whole records are these edits.
+pub spec fn begins_with(saved: [u8], items: [Edit]) -> Bool {
+  items.size <= bodies(saved).size
+    and every at, item in items { bytes.spells(bodies(saved)[at], item) }
+}
+
 pub spec fn is_readable(saved: [u8]) -> Bool {
   every body in bodies(saved) {
     any item: Edit { bytes.spells(body, item) }
@@ -127,6 +133,21 @@ pub proof fn saved_edits_read_back(first: [Edit], second: [Edit], saved: [u8]) {
     prove holds(whole + more, first + second)
     prove holds(saved, (first + second)[..bodies(saved).size])
     prove is_readable(saved)
+  }
+}
+
+// However little of a save is written, the journal can be read, and has all that it had before.
+pub proof fn cut_save_is_harmless(saved: [u8], items: [Edit]) {
+  require is_intact(saved), holds(saved, items)
+  claim every more: List<u8> {
+    every written in 0..more.size + 1 {
+      if is_readable(more) {
+        is_readable(saved + more[..written]) and begins_with(saved + more[..written], items)
+      }
+    }
+  } by {
+    appending_adds_records(saved, more[..written])
+    cutting_drops_last_records(more[..written], more)
   }
 }
 

@@ -9,6 +9,18 @@ import ./requests { Request }
 
 // A method that takes a relative needs one of those that the simulator was made with.
 pub type Simulator { pub network: Network, machines: Map<Relative, Machine> }
+  // No crash, restart or message makes a relative's machine lose an edit.
+  claim every method {
+    every relative: Relative {
+      every item: Edit {
+        if keeps(old @machines, relative, item) { keeps(@machines, relative, item) }
+      }
+    }
+  }
+
+spec fn keeps(machines: Map<Relative, Machine>, relative: Str, item: Edit) -> Bool {
+  machines.get(relative) is some(machine) and machine.keeps(item)
+}
 
 pub fn Simulator.new(relatives: [Relative], seed: Int) -> Simulator {
   machines = Map.of(relatives, name => (name, Machine()))
@@ -38,6 +50,13 @@ pub fn Simulator.restart(edit self, relative: Str) {
 
 // Fails with NotRunning, a Refusal, or a PowerCut, after which the node is down.
 pub fn Simulator.ask(edit self, relative: Str, request: Request) -> Edit {
+  claim if succeeds { keeps(@machines, relative, result) }
+  claim if succeeds {
+    every item: Edit {
+      if keeps(old @machines, relative, item) { item.id != result.id }
+    }
+  }
+
   with Wire = edit @network { @machines[relative].ask(request) }
 }
 
