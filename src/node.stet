@@ -83,12 +83,35 @@ pub fn Node.ask(edit self, request: Request) -> Edit {
 
 // Asks the next peer in turn for whatever this copy is missing. Call it regularly.
 pub fn Node.tick(edit self) {
+  claim if not @peers.is_empty() {
+    any Wire.send(envelope) returned _ {
+      envelope.from == @name
+        and envelope.to == @peers[old @next_peer]
+        and envelope.message is :summary(summary)
+        and sync.is_honest(summary, @history.edits)
+    }
+  }
+
   if @peers.is_empty() { return }
   @send(@peers[@next_peer], :summary(sync.summarize(@history)))
   @next_peer = (@next_peer + 1) % @peers.size
 }
 
 pub fn Node.receive(edit self, from: Relative, message: Message) {
+  // It keeps every edit that it's sent, and answers a summary with every edit that's missing there.
+  claim if succeeds and message is :edits(items) {
+    every item in items { @history.has(item) }
+  }
+
+  claim if message is :summary(summary) {
+    every item in old @history.edits {
+      sync.covers(summary, item.id)
+        or any Wire.send(envelope) returned _ {
+          envelope.to == from and envelope.message is :edits(items) and items.has(item)
+        }
+    }
+  }
+
   match message {
     :summary(summary) => {
       missing = sync.beyond(summary, @history)

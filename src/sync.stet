@@ -9,11 +9,11 @@ pub type Summary = Map<Relative, Int>
 
 pub type Message = summary(Summary) | edits(List<Edit>)
 
-spec fn covers(summary: Summary, id: EditId) -> Bool {
+pub spec fn covers(summary: Summary, id: EditId) -> Bool {
   summary.get(id.author) is some(count) and id.serial <= count
 }
 
-spec fn is_honest(summary: Summary, held: [Edit]) -> Bool {
+pub spec fn is_honest(summary: Summary, held: [Edit]) -> Bool {
   every id: EditId {
     if covers(summary, id) {
       any item in held { item.id == id }
