@@ -1,7 +1,7 @@
 // Compares the tree with a slow, plain model of the rules, on histories that three relatives make
 // by editing a few entries and passing single edits to each other in any order.
 import random
-import ./edits { Edit, EditId }
+import ./edits { Change, Edit, EditId }
 import ./history { History }
 import ./report
 import ./requests { Request, edit_for }
@@ -234,6 +234,45 @@ fn asking(history: History, request: Request) -> History {
   var next = history
   next.add(edit_for(history, "dee", request))
   next
+}
+
+test "a link or a merge is refused just when it would close a loop" (seed: Int) {
+  history = tangled_histories(seed)[3]
+  model = model_of(history.edits)
+  a = all_entries[seed.floor_mod(all_entries.size)]
+  for b in all_entries.filter(entry => entry != a) {
+    for (request, change) in [
+      (Request.link(a, b), Change.link(a, b)),
+      (:merge(a, b), :merge(a, b)),
+    ] {
+      made = history.next_edit("dee", change)
+      if pairs_from(model.entries, model.in_effect + [made]).has_loop() {
+        expect edit_for(history, "dee", request) fails :would_loop(_)
+      } else {
+        expect edit_for(history, "dee", request) == made
+      }
+    }
+  }
+}
+
+test "an unlink withdraws every link between the two people, and no other" (seed: Int) {
+  history = tangled_histories(seed)[3]
+  model = model_of(history.edits)
+  same = pairs_from(model.entries, model.in_effect).same
+  live = history.edits.filter(item => model.in_effect.has(item) or model.set_aside.has(item.id))
+  for a in all_entries {
+    for b in all_entries {
+      links = live.filter(
+        item => item.change is :link(from, to) and same.has((from, a)) and same.has((to, b))
+      )
+      if links.is_empty() {
+        expect edit_for(history, "dee", :unlink(a, b)) fails :not_linked(_, _)
+      } else {
+        expect edit_for(history, "dee", :unlink(a, b)).change
+          == :unlink(a, b, links.map(item => item.id))
+      }
+    }
+  }
 }
 
 test "any two entries of a person can be separated" (seed: Int) {

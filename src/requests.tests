@@ -41,6 +41,18 @@ test "an unlink withdraws every link between the two people" {
   expect asked(history, :unlink("a", "b")) == :unlink("a", "b", [id("ann", 1), id("bo", 1)])
 }
 
+test "an unlink covers each of the parent's entries, and a separation doesn't bring the links back" {
+  var history =
+    concurrently([:link("a", "c"), :merge("a", "b")], [:link("b", "c"), :link("d", "c")])
+  expect asked(history, :unlink("a", "c")) == :unlink("a", "c", [id("ann", 1), id("bo", 1)])
+
+  for request in [Request.unlink("a", "c"), :separate("a", "b")] {
+    history.add(edit_for(history, "cy", request))
+  }
+
+  expect Tree.of(history).people == Tree.of(concurrently([], [:link("d", "c")])).people
+}
+
 test "a link or a merge that's set aside can be withdrawn" {
   history = concurrently([:link("a", "b")], [:link("b", "a"), :merge("a", "b")])
   expect asked(history, :unlink("b", "a")) == :unlink("b", "a", [id("bo", 1)])
@@ -64,4 +76,9 @@ test "a separation spares a merge that's in effect, at the cost of one that isn'
   )
   expect Tree.of(history).set_aside.map(aside => aside.id) == [id("bo", 2)]
   expect asked(history, :separate("b", "c")) == :separate("b", "c", [id("bo", 2)])
+}
+
+test "a separation spares a merge that's in effect, at the cost of one that's waiting" {
+  history = concurrently([:merge("a", "x"), :merge("x", "b"), :merge("b", "c")], [])
+  expect asked(history, :separate("a", "c")) == :separate("a", "c", [id("ann", 2)])
 }
