@@ -1,5 +1,4 @@
 // Watches the copies from outside as a story runs, and fails with a Violation if a rule is broken.
-import graph { Graph }
 import ./edits { Edit, EditId, Relative }
 import ./history { History }
 import ./inspection
@@ -84,10 +83,6 @@ fn Audit.observe(edit self, name: Relative, history: History) {
   }
 
   shown = Copies.tree(name, history)
-  if has_loop(shown.people.map(person => person.parents)) {
-    fail @violation("someone is their own ancestor in {name}'s tree")
-  }
-
   inspection.check_tree(history.edits, shown.people, shown.set_aside) catch flaw {
     fail @violation("{name}'s tree {flaw.message}")
   }
@@ -114,17 +109,6 @@ fn look_alike(a: Tree, b: Tree) -> Bool {
     and a.person_of == b.person_of
     and a.set_aside == b.set_aside
     and a.waiting == b.waiting
-}
-
-// This uses the library's search, so that it shares nothing with the code that keeps loops out.
-fn has_loop(parents: [List<Size>]) -> Bool {
-  var edges = List<(Int, Int)>()
-  for child, of_child in parents {
-    for parent in of_child { edges.push((parent, child)) }
-  }
-
-  ancestry = Graph.from_edges(parents.size, edges) else panic("each parent is one of the people")
-  ancestry.cycles().any(cycle => cycle is not none)
 }
 
 fn Audit.check_all_caught_up(self) {

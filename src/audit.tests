@@ -1,3 +1,4 @@
+import ./edits { Change }
 import ./faults { FaultyCopies }
 import ./samples { after, four_people, id }
 
@@ -28,8 +29,10 @@ test "the audit notices a copy that's left behind" {
   expect audit.check_all_caught_up() fails Violation { message: "bo is still missing edits", .. }
 }
 
-test "the audit would notice a loop" {
-  expect has_loop([[0]]) and has_loop([[1], [2], [0]]) and not has_loop([[1, 2], [2], []])
+test "trees are told apart by a detail, a reason or an edit that waits" {
+  change = each(Change.set("a", "born", "1901"), :link("a", "a"), :link("a", "x"))
+  changed = Tree.of(after(four_people(), "ann", [change]))
+  expect look_alike(changed, changed) and not look_alike(changed, Tree.of(four_people()))
 }
 
 fn complaint() -> Text {

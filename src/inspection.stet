@@ -1,6 +1,6 @@
 // Checks one tree against the edits that it was made from, and fails with a Flaw if they disagree.
 // It calls none of the code that builds a tree, so that a slip there can't hide itself here.
-import graph { UnionFind }
+import graph { Graph, UnionFind }
 import ./edits { Edit, EditId, Entry }
 import ./tree { Fact, Person, SetAside }
 
@@ -9,6 +9,10 @@ pub data Flaw { message: Text }
 
 // `held` is in order of rank.
 pub fn check_tree(held: [Edit], people: [Person], set_aside: [SetAside]) {
+  if has_loop(people.map(person => person.parents)) {
+    fail Flaw { message: "makes someone their own ancestor" }
+  }
+
   var numbers = Map<Entry, Size>(), withdrawn = Set<EditId>()
   for item in held {
     if item.change is :add(entry, _) { _ = numbers.get_or_insert(entry, numbers.size) }
@@ -34,6 +38,17 @@ pub fn check_tree(held: [Edit], people: [Person], set_aside: [SetAside]) {
 
   if reasons.keys().first() is some(id) { fail without_loop(id) }
   check_people(in_effect.values(), numbers, people)
+}
+
+// This uses the library's search, so that it shares nothing with the code that keeps loops out.
+fn has_loop(parents: [List<Size>]) -> Bool {
+  var edges = List<(Int, Int)>()
+  for child, of_child in parents {
+    for parent in of_child { edges.push((parent, child)) }
+  }
+
+  ancestry = Graph.from_edges(parents.size, edges) else panic("each parent is one of the people")
+  ancestry.cycles().any(cycle => cycle is not none)
 }
 
 fn without_loop(id: EditId) -> Flaw { Flaw { message: "sets {id} aside without a real loop" } }

@@ -73,3 +73,21 @@ test "a reason has to be a loop of the edit and earlier ones that are in effect"
   set_aside = shown.set_aside + [SetAside { id: id("ann", serial), ring }]
   expect check_tree(held.edits, shown.people, set_aside) fails without_loop(id("ann", serial))
 }
+
+test "the audit would notice a loop" {
+  expect has_loop([[0]]) and has_loop([[1], [2], [0]]) and not has_loop([[1, 2], [2], []])
+}
+
+test "a loop is a flaw, even if the edits give it" {
+  held = after(four_people(), "ann", [:link("a", "a")])
+  var people = copy Tree.of(held).people
+  people[0].parents.push(0)
+  expect check_tree(held.edits, people, []) fails Flaw {
+    message: "makes someone their own ancestor",
+  }
+}
+
+test "a person who's listed twice is a flaw" {
+  people = Tree.of(four_people()).people
+  expect check_tree(four_people().edits, people + [people[0]], []) fails wrong("people")
+}

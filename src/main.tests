@@ -81,6 +81,22 @@ test "refusals and crashes are reported, and the script goes on" with scenarios 
   })
 }
 
+test "a crash stops a copy until it restarts, which calls off a crash that's planned"
+    with scenarios {
+  input = """
+    relatives ann
+    ann: crash saving 50
+    ann: crash
+    ann: add tom Tom
+    ann: restart
+    ann: add tom Tom
+    """
+  with_tool(() => {
+    expect run_command("run", input: input)
+      == CommandResult { stdout: "ann's copy is down.\nann#1 add ann/tom Tom\n" }
+  })
+}
+
 test "a name can't send control codes to the terminal" with scenarios {
   with_tool(() => {
     shown = run_command("run", input: "relatives ann\nann: add tom $'T\\x1bm'\nann: show\n").stdout
@@ -116,6 +132,29 @@ test "check counts the edits that the invented script makes" with scenarios {
     invented = run_command("invent --seed 5 --steps 60").stdout
     expect run_command("run --seed 5", input: invented).stdout
       .contains("ann's tree, from {edit_count} edits:")
+  })
+}
+
+// The edits, separations, crashes and lost messages that `check` reports.
+fn check_counts(options: Str) -> List<Int> {
+  run_command("check --steps 100 {options}").stdout
+    .lines()[1..]
+    .map(
+      line => (line.words().first() else "").replace(",", "").to_int()
+        else panic("no count in {line}")
+    )
+}
+
+test "check runs a new script for each seed, and counts what happened in them" with scenarios {
+  with_tool(() => {
+    (first, second) = (check_counts("--seed 5 --runs 1"), check_counts("--seed 6 --runs 1"))
+    expect first != second and first.all(count => count > 0)
+    expect check_counts("--seed 5 --runs 2") == List.filled_by(4, at => first[at] + second[at])
+
+    invented = run_command("invent --seed 5 --steps 100").stdout
+    replayed = run_command("run --seed 5", input: "{invented}ann: log\nstatus\n").stdout
+    log = replayed.cut_text("ann's log:").1 else panic("no log")
+    expect log.count(" separate ") == first[1] and log.contains(" {first[3]} lost,")
   })
 }
 
