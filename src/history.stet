@@ -59,14 +59,8 @@ pub fn History.add_all(edit self, items: [Edit], added: ProofOnly<List<Edit>>) {
     @edits == old @edits + [item]
   }
 
-  spec start = @edits
   for done, item in items {
     invariant is_replay(@edits, added + items[..done])
-    invariant every held in start { @edits.has(held) }
-    invariant if done == 0 { @edits == start }
-    invariant if done == 1 and every held in start { ranks_before(held, items[0]) } {
-      @edits == start + [items[0]]
-    }
 
     proof one_more_comes_first(added + items[..done], item)
     prove added + items[..done] + [item] == added + items[..done + 1]

@@ -76,9 +76,7 @@ pub fn encode(items: [Edit]) -> List<u8> {
     records.extend(body)
     proof {
       record = records[before.size..]
-      prove records == before + record
       prove record.be32(0) == u32(body.size) and record[header_size..] == body
-      prove bodies(record) == [body] and is_intact(record)
       appending_adds_records(before, record)
     }
   }
@@ -101,11 +99,6 @@ pub fn decode(saved: [u8]) -> Contents {
       every at, item in items { bytes.spells(bodies(saved)[at], item) }
     }
 
-    invariant are_read_from(saved, items)
-
-    prove first_end(saved[offset..]) == header_size + size
-    prove bodies(saved[offset..]) == [body] + bodies(saved[offset + header_size + size..])
-    prove bodies(saved)[items.size] == body
     items.push(bytes.try_decode<Edit>(body) else fail Damaged { offset })
     offset += header_size + size
   }
@@ -130,9 +123,7 @@ pub proof fn saved_edits_read_back(first: [Edit], second: [Edit], saved: [u8]) {
     appending_adds_records(whole, more)
     cutting_drops_last_records(whole, saved)
     cutting_drops_last_records(saved, whole + more)
-    prove holds(whole + more, first + second)
     prove holds(saved, (first + second)[..bodies(saved).size])
-    prove is_readable(saved)
   }
 }
 
@@ -157,11 +148,7 @@ pub proof fn appending_adds_records(saved: [u8], more: [u8]) {
   claim bodies(saved + more) == bodies(saved) + bodies(more)
   claim intact_size(saved + more) == saved.size + intact_size(more)
 
-  if first_end(saved) is some(end) {
-    prove first_end(saved + more) == end
-    prove (saved + more)[end..] == saved[end..] + more
-    appending_adds_records(saved[end..], more)
-  }
+  if first_end(saved) is some(end) { appending_adds_records(saved[end..], more) }
 }
 
 pub proof fn truncating_keeps_records(saved: [u8]) {
@@ -169,12 +156,7 @@ pub proof fn truncating_keeps_records(saved: [u8]) {
   claim is_intact(saved[..intact_size(saved)])
     and bodies(saved[..intact_size(saved)]) == bodies(saved)
 
-  if first_end(saved) is some(end) {
-    kept = saved[..intact_size(saved)]
-    prove first_end(kept) == end
-    prove kept[end..] == saved[end..][..intact_size(saved[end..])]
-    truncating_keeps_records(saved[end..])
-  }
+  if first_end(saved) is some(end) { truncating_keeps_records(saved[end..]) }
 }
 
 pub proof fn cutting_drops_last_records(cut: [u8], whole: [u8]) {
@@ -182,8 +164,5 @@ pub proof fn cutting_drops_last_records(cut: [u8], whole: [u8]) {
   decreases cut.size
   claim bodies(cut).is_prefix_of(bodies(whole))
 
-  if first_end(cut) is some(end) {
-    prove first_end(whole) == end
-    cutting_drops_last_records(cut[end..], whole[end..])
-  }
+  if first_end(cut) is some(end) { cutting_drops_last_records(cut[end..], whole[end..]) }
 }

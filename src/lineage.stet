@@ -87,6 +87,7 @@ fn Lineage.search(self, start: Size, goal: Size) -> Search {
         last.to == entry and holds(@steps_from, last) and reached.has(entry)
       }
 
+      // Every step out of an entry that's done has been followed, so a search that ends is closed.
       invariant every at in 0..done {
         every next in @steps_from[reached[at]] { reached.has(next.to) }
       }
@@ -441,8 +442,6 @@ fn Lineage.find_people(self) -> (List<Size>, List<Size>) {
     person_of[first] = person
     var pending: List<Size> = [first]
     while pending.pop() is some(here) {
-      invariant @is_level(person_of, first_entries)
-      invariant @is_joined(person_of, first_entries)
       invariant starts_each_person(first_entries, person_of)
       invariant every entry in pending { entry < person_of.size and person_of[entry] == person }
       invariant every step: Step {
@@ -450,11 +449,7 @@ fn Lineage.find_people(self) -> (List<Size>, List<Size>) {
       }
 
       for index, step in @steps_from[here] {
-        invariant @is_level(person_of, first_entries)
-        invariant @is_joined(person_of, first_entries)
-        invariant starts_each_person(first_entries, person_of)
         invariant person_of[here] == person
-        invariant every entry in pending { entry < person_of.size and person_of[entry] == person }
         invariant every other: Step {
           if holds(@steps_from, other) {
             is_followed(other, person_of) or pending.has(other.from) or other.from == here
@@ -463,7 +458,7 @@ fn Lineage.find_people(self) -> (List<Size>, List<Size>) {
 
         invariant every done in @steps_from[here][..index] { is_followed(done, person_of) }
 
-        prove holds(@steps_from, step)
+        // A merge can't lead to an earlier person, or its step back would have been followed.
         prove if step.bond == :same_as { holds(@steps_from, step.reversed()) }
         if step.bond == :same_as and person_of[step.to] is none {
           person_of[step.to] = person

@@ -110,6 +110,8 @@ pub proof fn more_merges_join_more(few: [Edit], more: [Edit], first: Entry, seco
   claim if are_joined(few, first, second) { are_joined(more, first, second) }
 
   merges_join(more)
+
+  // None of the few merges leads out of the group that `first` has among the others.
   only_merges_join(few, entry => if are_joined(more, first, entry) { 1 } else { 0 })
 }
 

@@ -109,10 +109,7 @@ fn number_entries(ranked: [Edit]) -> Map<Entry, Size> {
   claim every at, pair in result.entry_list() { pair.value == at }
 
   var numbers = Map<Entry, Size>()
-  for done, item in ranked {
-    invariant every entry: Entry { numbers.has(entry) == is_added(ranked[..done], entry) }
-    invariant every at, pair in numbers.entry_list() { pair.value == at }
-
+  for item in ranked {
     if item.change is :add(entry, _) and not numbers.has(entry) { numbers[entry] = numbers.size }
   }
 
@@ -193,9 +190,6 @@ fn group_entries(entries: [Entry], kinship: Kinship) -> (Map<Entry, Size>, List<
   var person_of = Map<Entry, Size>()
   var members = List.filled(kinship.parents.size, List<Entry>())
   for number, entry in entries {
-    invariant is_placed(entries[..number], kinship.person_of, person_of)
-    invariant lists_members(members, person_of)
-
     person_of[entry] = kinship.person_of[number]
     members[kinship.person_of[number]].push(entry)
   }

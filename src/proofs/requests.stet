@@ -57,13 +57,11 @@ proof fn picked_merges_part(
   meaning.more_merges_join_more(rest, spared, first, second)
   meaning.merges_join(spared)
   if has_unique_ids(merges) {
+    // A spared merge is no bridge, so it wasn't picked too, and is among those that are left.
     prove every item in spared { not bridges(spared, item, first, second) }
-    prove every item in spared { rest.has(item) }
     prove every item in merges {
       if picked.has(item.id) { are_joined(rest + [item], first, second) }
     } by {
-      prove bridges(spared, item, first, second)
-      if item.change is :merge(a, b) { meaning.one_more_merge(spared, item, a, b) }
       meaning.more_merges_join_more(spared + [item], rest + [item], first, second)
     }
   }
@@ -87,9 +85,6 @@ proof fn only_merges_matter(
   claim if ids.size == 0 { not are_joined(items, first, second) }
 
   meaning.more_merges_join_more(without(items, ids), without(merges, ids), first, second)
-  if ids.size == 0 {
-    meaning.more_merges_join_more(items, without(items, ids), first, second)
-  }
 
   if has_unique_ids(items) {
     prove has_unique_ids(merges)

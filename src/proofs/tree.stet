@@ -93,10 +93,6 @@ proof fn ring_is_real(
   claim is_real_loop(facts, ranked[tie.cause], in_effect)
 
   prove every at in 1..ring.size {
-    holds(steps_from, ring[at]) and ring[at - 1].to == ring[at].from
-  }
-
-  prove every at in 1..ring.size {
     ring[at].cause < tie.cause
       and in_effect.has(ranked[ring[at].cause])
       and states(ranked[ring[at].cause], facts[at])
@@ -135,7 +131,6 @@ proof fn merges_are_shown(
   } by {
     side = entries.map(entry => are_joined(in_effect, entries[a], entry))
     prove cuts_no_merge(steps_from, side)
-    prove side.get(a) == true
   }
 }
 
