@@ -55,23 +55,41 @@ Ann's entry `tom` is `ann/tom` to everyone, and she can leave off the `ann/`.
 src/node.stet is where a copy's rules begin, and src/simulator.stet is the world around them.
 
 ## What's proved
-- Copies that hold the same edits have the same tree, with the same edits set aside for the same
-  reasons, whatever order the edits arrived in.
-- In any tree, made from any edits, nobody is their own ancestor.
-- The graph of links and merges turns one down only if it would close a loop, and returns that loop.
-  Feeding it the edits, and showing all that it accepted, are only tested.
-- After a separation, the tree is exactly what it would be without the merges that it withdraws.
-  Choosing those merges is only tested.
-- The answer to a copy's summary has every edit that the peer holds and the copy lacks.
-- A copy doesn't confirm or send a new edit until a save has succeeded, and doesn't give it the
-  number of one that it holds. What the save holds, and reading it back, are only tested.
+The numbers are those of the rules in NOTES.md. Each proof covers the calls that return, so none
+rules out a panic. src/meaning.stet defines the words that the claims on a tree use.
+
+1. Copies that hold the same edits have the same tree, with the same edits set aside for the same
+   reasons, whatever order the edits arrived in.
+2. In any tree, made from any edits, nobody is their own ancestor.
+3. Each edit that hasn't been withdrawn is in effect, waits for an entry that hasn't arrived, or is
+   set aside. One that's set aside comes with a real loop, made of itself and earlier edits that are
+   in effect. The tree has just what the edits say: every entry that was added, as one person with
+   those that merges in effect join it to, with the parents that links in effect give, and with the
+   last value of each detail among that person's own entries.
+4. `separate` makes an edit whenever merges join two different entries. That edit withdraws only
+   merges, and none that could be spared. On its author's copy, the two entries are then different
+   people. On any copy that has it and the edits that its author had, the tree is exactly what it
+   would be without those merges. This supposes that no two edits have the same number.
+5. A copy doesn't confirm or send a new edit until a save that holds it has succeeded. In the
+   simulator, no crash, cut-off save or restart loses an edit that a copy has held or confirmed,
+   and a copy never gives a new edit the number of one of those. That's proved of the simulated
+   disk, which keeps what was written and loses only the end of a save.
+6. A copy's summary claims no edit that it lacks, the answer has every edit that the peer holds and
+   the summary doesn't claim, and a copy keeps every edit that reaches it unless its save is cut off.
 
 ## What's only tested
-- People, details, links and what's set aside match a plain model of the rules, on random histories.
-- No crash loses a confirmed edit or reuses its number, wherever a save is cut off.
-- Every copy catches up once the network is mended. `check` looks at this and the last point, and
-  at loops and agreement, as it runs.
-- Scripts, the simulator and all that's printed.
+- The order of rank, and reading which edits an unlink or a separation lists. The proofs take both
+  from the code.
+- Which links `unlink` withdraws, which of several merges in a chain `separate` prefers, and that
+  other requests are refused only when they should be. Refusing a loop, `unlink` and the tree itself
+  are compared with a plain model of the rules, on random histories.
+- That a copy takes its peers in turn, and that every copy catches up once the network is mended.
+- That two relatives never share an edit's number, which rests on each node having its own name.
+- Scripts, the simulated network and all that's printed, including that `show` leaves out erased
+  details.
+
+`check` looks at all six rules as it runs, and judges each tree with code of its own
+(src/inspection.stet). No real copy breaks a rule, so its tests give it ones that do.
 
 The tree is worked out afresh for each link or merge, so a script's time grows with the square of
 its length, or faster if there are hundreds of generations. One that enters 3,000 people takes about
