@@ -66,13 +66,14 @@ rules out a panic. src/meaning.stet defines the words that the claims on a tree 
    in effect. The tree has just what the edits say: every entry that was added, as one person with
    those that merges in effect join it to, with the parents that links in effect give, and with the
    last value of each detail among that person's own entries.
-4. `separate` makes an edit whenever merges join two different entries. That edit withdraws only
-   merges, and none that could be spared. On its author's copy, the two entries are then different
-   people. On any copy that has it and the edits that its author had, the tree is exactly what it
-   would be without those merges. This supposes that no two edits have the same number.
+4. `separate` is never refused for two different entries that the copy has and that merges join. Its
+   edit withdraws only merges, and none that could be spared. On its author's copy, the two entries
+   are then different people. On any copy that has it and the edits that its author had, the tree is
+   exactly what it would be without those merges. This supposes that no two edits have the same
+   number, and that nothing has withdrawn an `add`.
 5. A copy doesn't confirm or send a new edit until a save that holds it has succeeded. In the
-   simulator, no crash, cut-off save or restart loses an edit that a copy has held or confirmed,
-   and a copy never gives a new edit the number of one of those. That's proved of the simulated
+   simulator, no crash, cut-off save or restart loses an edit that a copy has held or confirmed, and
+   a copy never confirms a new edit with the number of one of those. That's proved of the simulated
    disk, which keeps what was written and loses only the end of a save.
 6. A copy's summary claims no edit that it lacks, the answer has every edit that the peer holds and
    the summary doesn't claim, and a copy keeps every edit that reaches it unless its save is cut off.
