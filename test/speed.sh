@@ -28,3 +28,39 @@ village() {
 (ulimit -t 15; "$PROGRAM" run duplicates > out) || { echo "merging took over 15 seconds"; exit 1; }
 test "$(grep -c '^  Person.* = ' out)" = 2000
 test "$(grep -c '^    parent: ' out)" = 3600
+
+# Prints the processor time that a script takes, in milliseconds.
+time_of() {
+  TIMEFORMAT=%3U
+  { time "$PROGRAM" run "$1" > out; } 2>&1 | tr -d .,
+}
+
+# Puts a script's links and merges after its other commands, in the order that a filter gives.
+reordered() {
+  grep -vE ': (link|merge) ' "$1"
+  grep -E ': (link|merge) ' "$1" | $2
+}
+
+shuffle() { awk '{ print NR * 7919 % 10007, $0 }' | sort -n | cut -d ' ' -f 2-; }
+reverse() { awk '{ print NR, $0 }' | sort -nr | cut -d ' ' -f 2-; }
+
+# Whatever a tree's shape, and whatever order it's entered in, a harmless link or merge shouldn't
+# cost far more than setting a detail. The two are compared so that the machine's speed drops out.
+code=0
+for shape in "3 600" "20 90" "900 2"; do
+  { echo "relatives ann bo"; village ann $shape; } > entered
+  { cat entered; village bo $shape; echo settle; seq 0 1799 | sed 's|.*|ann: merge p& bo/p&|'; } > merged
+  reordered entered reverse > youngest_first
+  reordered entered shuffle > shuffled
+  for script in youngest_first shuffled merged; do
+    sed -E 's/: (link|merge) ([^ ]*) /: set \2 note /' $script > details
+    limit=$((10#$(time_of details) * 10 + 2000))
+    taken=$((10#$(time_of $script)))
+    test "$(grep -c '#' out)" = "$(grep -c : $script)"  # Every request made an edit.
+    if [ $taken -gt $limit ]; then
+      echo "$script, in generations and people of $shape: $taken ms, and the limit is $limit"
+      code=1
+    fi
+  done
+done
+exit $code
