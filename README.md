@@ -92,6 +92,7 @@ rules out a panic. src/meaning.stet defines the words that the claims on a tree 
 `check` looks at all six rules as it runs, and judges each tree with code of its own
 (src/inspection.stet). No real copy breaks a rule, so its tests give it ones that do.
 
-The tree is worked out afresh for each link or merge, so a script's time grows with the square of
-its length, or faster if there are hundreds of generations. One that enters 3,000 people takes about
-4 seconds, and 10,000 nearly two minutes. Disks are simulated too: nothing is kept between runs.
+Each request looks through all of a copy's edits, so a script's time grows with the square of its
+length. One that enters 3,000 people takes under a second, 10,000 about ten seconds, and 30,000 a
+minute and a half. `show`, `log`, `unlink`, `separate` and a link or a merge that might close a loop
+work out the whole tree, which is much slower. Disks are simulated too: nothing is kept between runs.

@@ -5,6 +5,7 @@ import graph { UnionFind }
 import ./edits { Change, Edit, EditId, Entry, Relative, ranks_before }
 import ./history { History, standing_in, stands }
 import ./meaning { are_joined, has_unique_ids, is_added, parts, without }
+import ./shortcut { may_close_loop }
 import ./tree { Fact, Tree }
 
 // An entry in a request stands for the whole person that it's part of, but the edit stays with that
@@ -64,7 +65,7 @@ pub fn edit_for(history: History, author: Relative, request: Request) -> Edit {
   }
 
   made = history.next_edit(author, change_for(history, author, request))
-  if made.change is :link(_, _) | :merge(_, _) {
+  if may_close_loop(history, made) {
     var trial = history
     trial.add(made)
     if Tree.of(trial).set_aside.first_where(aside => aside.id == made.id) is some(aside) {

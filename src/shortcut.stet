@@ -1,0 +1,116 @@
+// A quick way to tell that a new link or merge is harmless. Working out the tree to see would take
+// a search for every earlier link and merge, and this takes just one, or two for a merge.
+import graph
+import ./edits { Change, Edit, Entry }
+import ./history { History, standing_in }
+import ./meaning { is_real_loop }
+import ./tree { Fact }
+
+// For each entry, its children and the entries that it's merged with.
+type Steps = Map<Str, List<Str>>
+
+// It counts the links and merges that are set aside or waiting, so `true` may be a false alarm.
+pub fn may_close_loop(history: History, made: Edit) -> Bool {
+  claim if not result {
+    every ring: List<Fact> { not is_real_loop(ring, made, standing_in(history.edits)) }
+  }
+
+  (:link(a, b) | :merge(a, b)) = made.change else return false
+  steps = steps_of(history)
+  proof loops_are_ways(steps, made, standing_in(history.edits))
+  leads(steps, b, a) or made.change is :merge(_, _) and leads(steps, a, b)
+}
+
+spec fn has_step(steps: Steps, from: Entry, to: Entry) -> Bool {
+  steps.get(from) is some(next) and next.has(to)
+}
+
+spec fn has_steps(steps: Steps, item: Edit) -> Bool {
+  match item.change {
+    :link(a, b) => has_step(steps, a, b)
+    :merge(a, b) => has_step(steps, a, b) and has_step(steps, b, a)
+    else => true
+  }
+}
+
+fn steps_of(history: History) -> Steps {
+  claim every item in standing_in(history.edits) { has_steps(result, item) }
+
+  withdrawals = history.withdrawals()
+  var steps = Steps()
+  for at, item in history.edits {
+    invariant every done in history.edits[..at] {
+      withdrawals.has(done.id) or has_steps(steps, done)
+    }
+
+    if item.change is :link(a, b) | :merge(a, b) and not withdrawals.has(item.id) {
+      steps.get_or_insert(a, []).push(b)
+      if item.change is :merge(_, _) { steps.get_or_insert(b, []).push(a) }
+    }
+  }
+
+  steps
+}
+
+// Whether the facts follow these steps from `start` to `goal`.
+spec fn is_way(steps: Steps, facts: [Fact], start: Entry, goal: Entry) -> Bool {
+  (every fact in facts { has_step(steps, fact.from, fact.to) })
+    and (every at in 1..facts.size { facts[at - 1].to == facts[at].from })
+    and if facts.size == 0 {
+      start == goal
+    } else {
+      facts[0].from == start and facts[facts.size - 1].to == goal
+    }
+}
+
+fn leads(steps: Steps, start: Entry, goal: Entry) -> Bool {
+  claim if not result {
+    every facts: List<Fact> { not is_way(steps, facts, start, goal) }
+  }
+
+  reached = graph.reachable([start], here => next_entries(steps, here))
+  prove every facts: List<Fact> {
+    if is_way(steps, facts, start, goal) { reached.has(goal) }
+  } by {
+    way_stays_inside(steps, reached, facts, start, goal)
+  }
+
+  reached.has(goal)
+}
+
+fn next_entries(steps: Steps, here: Entry) -> List<Entry> {
+  claim every to: Entry {
+    if has_step(steps, here, to) { result.has(to) }
+  }
+
+  (steps.get(here) else return []).map(next => Text(next))
+}
+
+proof fn way_stays_inside(
+  steps: Steps,
+  reached: Set<Entry>,
+  facts: [Fact],
+  start: Entry,
+  goal: Entry,
+) {
+  require reached.has(start), is_way(steps, facts, start, goal)
+  require every from in reached {
+    every to: Entry {
+      if has_step(steps, from, to) { reached.has(to) }
+    }
+  }
+
+  claim reached.has(goal)
+
+  if facts.size > 0 {
+    way_stays_inside(steps, reached, facts[..facts.size - 1], start, facts[facts.size - 1].from)
+  }
+}
+
+// After the edit's own fact, the rest of a loop is a way back to where it began.
+proof fn loops_are_ways(steps: Steps, made: Edit, standing: [Edit]) {
+  require every item in standing { has_steps(steps, item) }
+  claim every ring: List<Fact> {
+    if is_real_loop(ring, made, standing) { is_way(steps, ring[1..], ring[0].to, ring[0].from) }
+  }
+}
