@@ -169,3 +169,12 @@ test "check exits with 3 if a copy is left behind"
     expect run_command("check --seed 5 --steps 60") == CommandResult { exit_code: 3, stdout }
   })
 }
+
+test "settle waits for an edit that was sent before every message began to be lost" with scenarios {
+  with_tool(() => {
+    expect run_command(
+      "run",
+      input: "relatives ann bo\nann: add tom Tom\nnetwork loss=100\nsettle\n",
+    ) == CommandResult { stdout: "ann#1 add ann/tom Tom\nSettled after 1 tick: ann, bo.\n" }
+  })
+}
