@@ -30,5 +30,7 @@
   when the entry arrives.
 - An edit whose save was cut off isn't confirmed, but is kept and spreads if all of it was written.
 - A restart calls off a `crash saving` that hasn't happened yet.
+- With `loss=100`, messages that were already on their way still arrive, and `settle` waits for them
+  before it gives up.
 - A message is lost if its sender is offline when it's sent, or its receiver is offline or down when
   it arrives. `status` counts one that reaches a node that's down as delivered.

@@ -33,6 +33,9 @@ pub fn Network.set_online(edit self, relative: Relative, is_online: Bool) {
   if is_online { _ = @offline.swap_remove(relative) } else { _ = @offline.add(relative) }
 }
 
+// Whether nothing can arrive until its faults are changed.
+pub fn Network.is_dead(self) -> Bool { @faults.loss == 100 and @in_flight.is_empty() }
+
 fn Network.happens(edit self, chance: Percent) -> Bool { @rng.below(100) < chance }
 
 pub Network is Wire {

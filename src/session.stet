@@ -53,7 +53,7 @@ fn settle(edit world: Simulator) -> List<Text> {
   var lines = List<Text>()
   start = world.network.now
   while not world.is_settled() {
-    if world.network.faults.loss == 100 { return ["Can't settle: every message is lost."] }
+    if world.network.is_dead() { return lines + ["Can't settle: every message is lost."] }
     lines.append(wait(edit world, 1))
   }
 
