@@ -178,3 +178,11 @@ test "settle waits for an edit that was sent before every message began to be lo
     ) == CommandResult { stdout: "ann#1 add ann/tom Tom\nSettled after 1 tick: ann, bo.\n" }
   })
 }
+
+test "status counts a message to a copy that's down as lost" with scenarios {
+  input = "relatives ann bo\nbo: crash\nann: add tom Tom\nwait 5\nstatus\n"
+  with_tool(() => {
+    expect run_command("run", input: input).stdout.lines()[1]
+      == "Tick 5: 6 messages sent, 0 repeated, 5 lost, 0 delivered."
+  })
+}
