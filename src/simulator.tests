@@ -1,5 +1,5 @@
 import ./machine { NotRunning }
-import ./network { Faults }
+import ./network { Faults, Traffic }
 
 fn three_relatives(seed: Int = 1) -> Simulator { Simulator(["ann", "bo", "cy"], seed) }
 
@@ -58,4 +58,54 @@ test "a node that crashes as it saves what it was sent asks for it again" {
   expect simulator.edit_counts() == [1, 0, 1]
   simulator.wait(4)
   expect simulator.edit_counts() == [1, 1, 1]
+}
+
+type Who = ann | bo | cy
+type Event = add | crash | crash_saving | restart | offline | online | tick
+
+// How many of a tick's messages found their receiver running and online. One who crashed in that
+// tick was running until the first edit that they had to save.
+fn heard_count(before: Simulator, crashed: [Text]) -> Int {
+  var network = copy before.network, listening = Set.of(before.reachable()), heard = 0
+  for envelope in network.advance() {
+    if not listening.has(envelope.to) { continue }
+    heard += 1
+    held = before.history(envelope.to) else panic("they were running")
+    brings_news = envelope.message is :edits(items) and items.any(item => not held.has(item))
+    if brings_news and crashed.has(envelope.to) { _ = listening.swap_remove(envelope.to) }
+  }
+
+  heard
+}
+
+fn Simulator.counted_tick(edit self) {
+  before = copy self
+  heard = heard_count(before, @tick())
+  expect @network.traffic.delivered == before.network.traffic.delivered + heard
+}
+
+test "a message counts as delivered if a node got it, and otherwise as lost" (
+  seed: Int,
+  events: List<(Who, Event)>,
+) {
+  var simulator = three_relatives(seed)
+  simulator.network.faults = Faults { loss: 10, repeat: 50, max_delay: 2 }
+  for step, (who, event) in events {
+    match event {
+      :add => {
+        _ = simulator.ask(who.name, :add("p{step}", "Tom")) catch _ { continue }
+      }
+      :crash => simulator.crash(who.name)
+      :crash_saving => simulator.crash_in_next_save(who.name, 50)
+      :restart => simulator.restart(who.name)
+      :offline => simulator.network.set_online(who.name, false)
+      :online => simulator.network.set_online(who.name, true)
+      :tick => simulator.counted_tick()
+    }
+  }
+
+  simulator.network.faults.loss = 100
+  while not simulator.network.is_dead() { simulator.counted_tick() }
+  Traffic { sent, repeated, lost, delivered } = simulator.network.traffic
+  expect sent + repeated == lost + delivered
 }
