@@ -33,4 +33,4 @@
 - With `loss=100`, messages that were already on their way still arrive, and `settle` waits for them
   before it gives up.
 - A message is lost if its sender is offline when it's sent, or its receiver is offline or down when
-  it arrives. `status` counts one that reaches a node that's down as delivered.
+  it arrives.

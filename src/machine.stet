@@ -89,7 +89,7 @@ pub fn Machine.ask(edit self, request: Request) -> Edit {
 
 // Fails with a PowerCut, after which the node is down.
 pub fn Machine.deliver(edit self, envelope: Envelope) {
-  edit running = @node else return
+  edit running = @node else panic("a message to a node that's down is lost, and not delivered")
   proof journal.cut_save_is_harmless(running.saved, running.saved_edits)
   with Storage = edit @disk {
     running.receive(envelope.from, envelope.message) catch PowerCut(cut) {

@@ -71,7 +71,7 @@ test "refusals and crashes are reported, and the script goes on" with scenarios 
     bo's copy is down.
     Settled after 0 ticks: nobody is reachable.
     Can't settle: every message is lost.
-    Tick 1: 2 messages sent, 0 repeated, 0 lost, 2 delivered.
+    Tick 1: 2 messages sent, 0 repeated, 1 lost, 1 delivered.
       ann: online, 2 edits
       bo: offline, 0 edits
 

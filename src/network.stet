@@ -59,14 +59,15 @@ fn Network.schedule(edit self, take envelope: Envelope) {
   @in_flight.get_or_insert(due, []).push(envelope)
 }
 
-// Moves on by one tick, and returns the messages that arrive. One whose receiver is offline is
-// lost.
+// Moves on by one tick, and returns the messages that are due. Pass each of them to `hand_over`.
 pub fn Network.advance(edit self) -> List<Envelope> {
   @now += 1
-  var arrivals = @in_flight.remove(@now) else return []
-  due_count = arrivals.size
-  arrivals.retain(envelope => @is_online(envelope.to))
-  @traffic.delivered += arrivals.size
-  @traffic.lost += due_count - arrivals.size
-  arrivals
+  @in_flight.remove(@now) else []
+}
+
+// Counts a message that's due, and says whether its receiver gets it.
+pub fn Network.hand_over(edit self, envelope: Envelope, is_running: Bool) -> Bool {
+  is_received = is_running and @is_online(envelope.to)
+  if is_received { @traffic.delivered += 1 } else { @traffic.lost += 1 }
+  is_received
 }

@@ -9,7 +9,12 @@ fn arrivals(edit network: Network) -> List<Envelope> {
   }
 
   var arrived = List<Envelope>()
-  for _ in 0..network.faults.max_delay { arrived.append(network.advance()) }
+  for _ in 0..network.faults.max_delay {
+    for envelope in network.advance() {
+      if network.hand_over(envelope, is_running: true) { arrived.push(envelope) }
+    }
+  }
+
   arrived
 }
 

@@ -64,12 +64,17 @@ pub fn Simulator.ask(edit self, relative: Str, request: Request) -> Edit {
 // relatives whose power failed meanwhile.
 pub fn Simulator.tick(edit self) -> List<Relative> {
   var crashed = List<Relative>()
-  arrivals = @network.advance()
-  with Wire = edit @network {
-    for envelope in arrivals {
+  due = @network.advance()
+  for envelope in due {
+    // An earlier message of this tick may have crashed the receiver.
+    is_running = @history(envelope.to) is not none
+    if not @network.hand_over(envelope, is_running) { continue }
+    with Wire = edit @network {
       @machines[envelope.to].deliver(envelope) catch PowerCut(_) { crashed.push(envelope.to) }
     }
+  }
 
+  with Wire = edit @network {
     for _, edit each in @machines { each.tick() }
   }
 
