@@ -4,7 +4,20 @@
 - SPEC.md doesn't say whether an edit that was set aside stays so for good. Here it takes effect
   once the loop is gone, because a separation has to give back the links that the merge was
   blocking. An edit that comes back this way keeps its rank, so it can push a later one aside.
+  That may be a link of the very entry that's being separated, and only `show` and `log` say so.
+  Should the edit that comes back give way instead?
+- Should a separation give back a link that was unlinked while the two were merged? Today `unlink`
+  withdraws both entries' links to the other person for good. Between two entries of one person, it
+  withdraws the set-aside links in both directions. It could withdraw just those that it names.
+- If Ann and Bo both merge the same pair, and Ann separates them before she hears of Bo's merge,
+  they're merged again once she does. Should her separation win?
+- After `merge b c` and `merge a b`, `separate a c` withdraws the later merge, which parts a from b
+  and leaves b with c. Should it refuse, and ask which merge was the wrong one?
+- A detail may be called `parent` or `child`, and `show` then prints it just like a link, though it
+  isn't one. Should those two names be refused?
 - SPEC.md gives no limit on a person's parents, so there is none.
+- SPEC.md gives no size for a tree, and README.md says how time grows. Does it have to be quick for
+  tens of thousands of people? A copy would then have to keep its tree between requests.
 
 ## Rules that must always hold
 1. If we hold the same edits, we see the same tree, whatever order they reached us in.

@@ -70,7 +70,8 @@ rules out a panic. src/meaning.stet defines the words that the claims on a tree 
    edit withdraws only merges, and none that could be spared. On its author's copy, the two entries
    are then different people. On any copy that has it and the edits that its author had, the tree is
    exactly what it would be without those merges. This supposes that no two edits have the same
-   number, and that nothing has withdrawn an `add`.
+   number, and that nothing has withdrawn an `add`. It doesn't promise every link back: one that was
+   unlinked meanwhile stays so, and one can be set aside by an earlier edit that the merge had blocked.
 5. A copy doesn't confirm or send a new edit until a save that holds it has succeeded. In the
    simulator, no crash, cut-off save or restart loses an edit that a copy has held or confirmed, and
    a copy never confirms a new edit with the number of one of those. That's proved of the simulated
@@ -83,11 +84,13 @@ rules out a panic. src/meaning.stet defines the words that the claims on a tree 
   from the code.
 - Which links `unlink` withdraws, which of several merges in a chain `separate` prefers, and that
   other requests are refused only when they should be. Refusing a loop, `unlink` and the tree itself
-  are compared with a plain model of the rules, on random histories.
+  are compared with a plain model of the rules, on random histories. The quick test that clears a
+  harmless link or merge is proved never to clear one that closes a loop.
 - That a copy takes its peers in turn, and that every copy catches up once the network is mended.
 - That two relatives never share an edit's number, which rests on each node having its own name.
-- Scripts, the simulated network and all that's printed, including that `show` leaves out erased
-  details.
+- That the simulator hands each request and message to the right copy.
+- Scripts, `settle`, the simulated network and all that's printed, including that `show` leaves out
+  erased details.
 
 `check` looks at all six rules as it runs, and judges each tree with code of its own
 (src/inspection.stet). No real copy breaks a rule, so its tests give it ones that do.
