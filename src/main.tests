@@ -186,3 +186,36 @@ test "status counts a message to a copy that's down as lost" with scenarios {
       == "Tick 5: 6 messages sent, 0 repeated, 5 lost, 0 delivered."
   })
 }
+
+test "links that were unlinked from a merged person don't return with a separation" with scenarios {
+  input = """
+    relatives ann
+    ann: add ada Ada
+    ann: add addie Addie
+    ann: add tom Tom
+    ann: link ada tom
+    ann: link addie tom
+    ann: merge ada addie
+    ann: unlink ada tom
+    ann: separate ada addie
+    ann: show
+    """
+  stdout = """
+    ann#1 add ann/ada Ada
+    ann#2 add ann/addie Addie
+    ann#3 add ann/tom Tom
+    ann#4 link ann/ada ann/tom
+    ann#5 link ann/addie ann/tom
+    ann#6 merge ann/ada ann/addie
+    ann#7 unlink ann/ada ann/tom, withdrawing ann#4, ann#5
+    ann#8 separate ann/ada ann/addie, withdrawing ann#6
+    ann's tree, from 8 edits:
+      Ada (ann/ada)
+      Addie (ann/addie)
+      Tom (ann/tom)
+
+    """
+  with_tool(() => {
+    expect run_command("run", input: input) == CommandResult { stdout }
+  })
+}

@@ -82,3 +82,10 @@ test "a separation spares a merge that's in effect, at the cost of one that's wa
   history = concurrently([:merge("a", "x"), :merge("x", "b"), :merge("b", "c")], [])
   expect asked(history, :separate("a", "c")) == :separate("a", "c", [id("ann", 2)])
 }
+
+test "an unlink within one person leaves the opposite link for a separation to give back" {
+  history = concurrently([:merge("a", "b")], [:link("a", "b")])
+  expect asked(history, :unlink("b", "a")) fails :not_linked("b", "a")
+  expect asked(history, :unlink("a", "a")) fails :not_linked("a", "a")
+  expect asked(history, :unlink("a", "b")) == :unlink("a", "b", [id("bo", 1)])
+}
