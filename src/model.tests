@@ -4,7 +4,7 @@ import random
 import ./edits { Change, Edit, EditId }
 import ./history { History }
 import ./report
-import ./requests { Request, edit_for }
+import ./requests { Refusal, Request, edit_for }
 import ./tree { Fact, Tree }
 
 const relatives: List<Text> = ["ann", "bo", "cy"]
@@ -255,18 +255,23 @@ test "a link or a merge is refused just when it would close a loop" (seed: Int) 
   }
 }
 
-test "an unlink withdraws every link between the two people, and no other" (seed: Int) {
+test "an unlink withdraws every link from the parent to the child, and no other" (seed: Int) {
   history = tangled_histories(seed)[3]
   model = model_of(history.edits)
   same = pairs_from(model.entries, model.in_effect).same
   live = history.edits.filter(item => model.in_effect.has(item) or model.set_aside.has(item.id))
   for a in all_entries {
     for b in all_entries {
-      links = live.filter(
-        item => item.change is :link(from, to) and same.has((from, a)) and same.has((to, b))
-      )
+      links = if same.has((a, b)) {
+        live.filter(item => item.change == :link(a, b))
+      } else {
+        live.filter(
+          item => item.change is :link(from, to) and same.has((from, a)) and same.has((to, b))
+        )
+      }
+
       if links.is_empty() {
-        expect edit_for(history, "dee", :unlink(a, b)) fails :not_linked(_, _)
+        expect edit_for(history, "dee", :unlink(a, b)) fails Refusal.not_linked(a, b)
       } else {
         expect edit_for(history, "dee", :unlink(a, b)).change
           == :unlink(a, b, links.map(item => item.id))

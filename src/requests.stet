@@ -51,6 +51,28 @@ spec fn can_separate(held: [Edit], first: Entry, second: Entry) -> Bool {
     and are_joined(standing_in(held), first, second)
 }
 
+// Whether the edit is a link that `unlink parent child` means. Each entry stands for its whole
+// person, unless they're the same person, where only the entries can tell parent from child.
+spec fn is_named_link(
+  item: Edit,
+  person_of: Map<Entry, Size>,
+  parent: Entry,
+  child: Entry,
+) -> Bool {
+  item.change is :link(from, to)
+    and if person_of.get(parent) == person_of.get(child) {
+      from == parent and to == child
+    } else {
+      person_of.get(from) == person_of.get(parent) and person_of.get(to) == person_of.get(child)
+    }
+}
+
+spec fn can_unlink(held: [Edit], person_of: Map<Entry, Size>, parent: Entry, child: Entry) -> Bool {
+  is_added(held, parent)
+    and is_added(held, child)
+    and any item in standing_in(held) { is_named_link(item, person_of, parent, child) }
+}
+
 // Fails with a Refusal if the request makes no sense on this copy. That includes a link or a merge
 // that would be set aside at once, since its author is still here to be told.
 pub fn edit_for(history: History, author: Relative, request: Request) -> Edit {
@@ -64,6 +86,10 @@ pub fn edit_for(history: History, author: Relative, request: Request) -> Edit {
     succeeds
   }
 
+  claim if request is :unlink(parent, child) and Tree.of(history) returns shown {
+    if can_unlink(history.edits, shown.person_of, parent, child) { succeeds }
+  }
+
   made = history.next_edit(author, change_for(history, author, request))
   if may_close_loop(history, made) {
     var trial = history
@@ -74,6 +100,38 @@ pub fn edit_for(history: History, author: Relative, request: Request) -> Edit {
   }
 
   made
+}
+
+// `unlink` withdraws all the links that it names, and nothing else.
+pub proof fn unlink_withdraws_named_links(
+  history: History,
+  author: Relative,
+  parent: Entry,
+  child: Entry,
+) {
+  claim if edit_for(history, author, :unlink(parent, child)) returns made
+      and Tree.of(history) returns shown {
+    every id: EditId {
+      made.change.withdraws().has(id) == any item in standing_in(history.edits) {
+        item.id == id and is_named_link(item, shown.person_of, parent, child)
+      }
+    }
+  }
+}
+
+// Making sure that Jack isn't John's parent never costs John his son, however they're merged.
+pub proof fn unlink_spares_opposite_link(
+  history: History,
+  author: Relative,
+  parent: Entry,
+  child: Entry,
+  opposite: Edit,
+) {
+  require has_unique_ids(history.edits), history.edits.has(opposite)
+  require parent != child, opposite.change == :link(child, parent)
+  claim if edit_for(history, author, :unlink(parent, child)) returns made {
+    not made.change.withdraws().has(opposite.id)
+  }
 }
 
 // Once a copy has added the edit that `separate` makes, the two entries are different people.
