@@ -7,8 +7,7 @@
   That may be a link of the very entry that's being separated, and only `show` and `log` say so.
   Should the edit that comes back give way instead?
 - Should a separation give back a link that was unlinked while the two were merged? Today `unlink`
-  withdraws both entries' links to the other person for good. Between two entries of one person, it
-  withdraws the set-aside links in both directions. It could withdraw just those that it names.
+  withdraws both entries' links to the other person for good.
 - If Ann and Bo both merge the same pair, and Ann separates them before she hears of Bo's merge,
   they're merged again once she does. Should her separation win?
 - After `merge b c` and `merge a b`, `separate a c` withdraws the later merge, which parts a from b
@@ -27,14 +26,17 @@
 4. Separating a merged person gives both entries back their own details and links.
 5. Once my copy has confirmed an edit, no crash loses it, and its number is never used for another.
 6. Once messages get through again, every copy gets every edit.
+7. `unlink` withdraws nothing but links from the parent that I named to the child that I named.
 
 ## Other rules that a user would notice
 - A link or a merge that closes a loop on its author's own copy is refused, and makes no edit.
 - Repeating a link or a merge is allowed, and makes another edit.
 - An unlink or a separation only withdraws edits that its author held. If someone else made the same
   link or merge meanwhile, that one stands.
-- An unlink withdraws the links between any entries of the two people, and a later separation
-  doesn't bring them back.
+- Between two different people, an unlink withdraws the links from any entry of the parent to any
+  entry of the child, and a later separation doesn't bring them back.
+- If its two entries are one person on the author's copy, an unlink withdraws just the links that
+  name exactly those entries, in that order. If there are none, it's refused.
 - Where merges form a chain, `separate` withdraws the last one that joined the two entries, and any
   others that would join them again. Entries that were only merged through each other come apart too.
 - `unlink` and `separate` also withdraw a link or a merge that's set aside, so that it can't return.

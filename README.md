@@ -78,21 +78,25 @@ rules out a panic. src/meaning.stet defines the words that the claims on a tree 
    disk, which keeps what was written and loses only the end of a save.
 6. A copy's summary claims no edit that it lacks, the answer has every edit that the peer holds and
    the summary doesn't claim, and a copy keeps every edit that reaches it unless its save is cut off.
+7. `unlink` withdraws just the links, not yet withdrawn, from an entry of the parent to an entry of
+   the child. If the two are one person, that's only the links that name exactly those entries, in
+   that order. It's never refused when the copy has both entries and such a link. Supposing that no
+   two edits have the same number, `unlink a b` never withdraws a `link b a` of two different entries.
 
 ## What's only tested
 - The order of rank, and reading which edits an unlink or a separation lists. The proofs take both
   from the code.
-- Which links `unlink` withdraws, which of several merges in a chain `separate` prefers, and that
-  other requests are refused only when they should be. Refusing a loop, `unlink` and the tree itself
-  are compared with a plain model of the rules, on random histories. The quick test that clears a
-  harmless link or merge is proved never to clear one that closes a loop.
+- Which of several merges in a chain `separate` prefers, that an `unlink` with nothing to withdraw is
+  refused, and that other requests are refused only when they should be. Refusing a loop, `unlink`
+  and the tree itself are compared with a plain model of the rules, on random histories. The quick
+  test that clears a harmless link or merge is proved never to clear one that closes a loop.
 - That a copy takes its peers in turn, and that every copy catches up once the network is mended.
 - That two relatives never share an edit's number, which rests on each node having its own name.
 - That the simulator hands each request and message to the right copy.
 - Scripts, `settle`, the simulated network and all that's printed, including that `show` leaves out
   erased details.
 
-`check` looks at all six rules as it runs, and judges each tree with code of its own
+`check` looks at rules 1 to 6 as it runs, and judges each tree with code of its own
 (src/inspection.stet). No real copy breaks a rule, so its tests give it ones that do.
 
 Each request looks through all of a copy's edits, so a script's time grows with the square of its

@@ -245,15 +245,18 @@ fn check_pair(history: History, first: Str, second: Str) {
 }
 
 // Every link from an entry of the one person to an entry of the other, even if it's set aside.
+// Within one person that would take both directions, so there the entries themselves have to match.
 fn links_between(history: History, parent: Entry, child: Entry) -> List<EditId> {
   person_of = Tree.of(history).person_of
   history.standing().filter_map(item => {
     :link(from, to) = item.change else return none
-    if person_of.get(from) == person_of[parent] and person_of.get(to) == person_of[child] {
-      item.id
+    is_match = if person_of[parent] == person_of[child] {
+      from == parent and to == child
     } else {
-      none
+      person_of.get(from) == person_of[parent] and person_of.get(to) == person_of[child]
     }
+
+    if is_match { item.id } else { none }
   })
 }
 
