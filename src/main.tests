@@ -219,3 +219,35 @@ test "links that were unlinked from a merged person don't return with a separati
     expect run_command("run", input: input) == CommandResult { stdout }
   })
 }
+
+test "a detail can't be called parent or child, or have no name" with scenarios {
+  input = """
+    relatives ann
+    ann: add tom Tom
+    ann: set tom parent "Tom (ann/tom)"
+    ann: set tom child ""
+    ann: set tom "" 1901
+    ann: set may parent Tom
+    ann: set tom godparent Ada
+    ann: show
+    """
+  stdout = """
+    ann#1 add ann/tom Tom
+    ann's copy refuses:
+      A detail can't be called parent. Use link.
+    ann's copy refuses:
+      A detail can't be called child. Use link.
+    ann's copy refuses:
+      A detail needs a name.
+    ann's copy refuses:
+      This copy has no entry ann/may.
+    ann#2 set ann/tom godparent Ada
+    ann's tree, from 2 edits:
+      Tom (ann/tom)
+        godparent: Ada
+
+    """
+  with_tool(() => {
+    expect run_command("run", input: input) == CommandResult { stdout }
+  })
+}
