@@ -1,4 +1,5 @@
-import ./samples { after, concurrently, id }
+import ./requests { edit_for }
+import ./samples { after, concurrently, four_people, id }
 
 fn eventful_history() -> History {
   merged = concurrently(
@@ -56,4 +57,28 @@ test "an erased detail isn't shown, and hides a merged entry's older value until
   merged = after(erased, "ann", [:merge("a", "b")])
   expect tree_lines(merged) == ["B (a = b)"]
   expect tree_lines(after(merged, "ann", [:separate("a", "b", [id("ann", 5)])])) == apart
+}
+
+// The words that `show` puts before a link, read off a tree that has links and no details.
+fn link_words() -> List<Text> {
+  tree_lines(concurrently([:link("a", "b")], []))
+    .filter(line => line.starts_with(" "))
+    .map(line => copy line.trim().cut(':').0)
+}
+
+test "a detail is refused just when it would be shown like a link, or with no name" (
+  extra: Text,
+  value: Text,
+) {
+  taken = link_words() + [""]
+  for word in taken {
+    for field in [word, word + extra, extra + word, word.upper_ascii(), "{word} "] {
+      if taken.has(field) {
+        expect edit_for(four_people(), "ann", :set("a", field, value)) fails _
+      } else {
+        expect edit_for(four_people(), "ann", :set("a", field, value)).change
+          == :set("a", field, value)
+      }
+    }
+  }
 }

@@ -90,6 +90,10 @@ pub fn edit_for(history: History, author: Relative, request: Request) -> Edit {
     if can_unlink(history.edits, shown.person_of, parent, child) { succeeds }
   }
 
+  claim if request is :set(entry, field, _) {
+    succeeds == (is_added(history.edits, entry) and field is not "" | "parent" | "child")
+  }
+
   made = history.next_edit(author, change_for(history, author, request))
   if may_close_loop(history, made) {
     var trial = history
