@@ -12,8 +12,6 @@
   they're merged again once she does. Should her separation win?
 - After `merge b c` and `merge a b`, `separate a c` withdraws the later merge, which parts a from b
   and leaves b with c. Should it refuse, and ask which merge was the wrong one?
-- A detail may be called `parent` or `child`, and `show` then prints it just like a link, though it
-  isn't one. Should those two names be refused?
 - SPEC.md gives no limit on a person's parents, so there is none.
 - SPEC.md gives no size for a tree, and README.md says how time grows. Does it have to be quick for
   tens of thousands of people? A copy would then have to keep its tree between requests.
@@ -40,6 +38,8 @@
 - Where merges form a chain, `separate` withdraws the last one that joined the two entries, and any
   others that would join them again. Entries that were only merged through each other come apart too.
 - `unlink` and `separate` also withdraw a link or a merge that's set aside, so that it can't return.
+- A detail called exactly `parent` or `child`, or with an empty name, is refused whatever its value,
+  and makes no edit. An unknown entry is reported first.
 - Erasing a merged person's detail also hides their other entries' older values, until a separation.
 - An edit that arrives before an entry that it names is kept and listed as waiting, and takes effect
   when the entry arrives.

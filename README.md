@@ -34,7 +34,7 @@ Ann's entry `tom` is `ann/tom` to everyone, and she can leave off the `ann/`.
 | `settle` | Waits until all who are running and online hold the same edits |
 | `status` | Prints the traffic so far, and the state of each copy |
 | `ann: add tom "Tom Reed"` | Adds an entry |
-| `ann: set tom born 1901` | Sets any detail, including `name`. `""` erases it |
+| `ann: set tom born 1901` | Sets a detail, including `name`, but not `parent` or `child`. `""` erases it |
 | `ann: link tom bo/may`, `ann: unlink tom bo/may` | Makes Tom a parent of May, or undoes that |
 | `ann: merge tom bo/thomas`, `ann: separate tom bo/thomas` | Makes two entries one person, or undoes that |
 | `ann: show`, `ann: log` | Prints her tree with what's set aside and why, or every edit with what became of it |
@@ -82,6 +82,9 @@ rules out a panic. src/meaning.stet defines the words that the claims on a tree 
    the child. If the two are one person, that's only the links that name exactly those entries, in
    that order. It's never refused when the copy has both entries and such a link. Supposing that no
    two edits have the same number, `unlink a b` never withdraws a `link b a` of two different entries.
+
+`set` is refused just when the copy lacks the entry, or the detail's name is empty, `parent` or
+`child`. Which reason it gives is only tested.
 
 ## What's only tested
 - The order of rank, and reading which edits an unlink or a separation lists. The proofs take both

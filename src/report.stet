@@ -125,6 +125,8 @@ pub fn refusal_lines(history: History, refusal: Refusal) -> List<Text> {
     :entry_exists(entry) => ["There is already an entry {entry}."]
     :unknown_entry(entry) => ["This copy has no entry {entry}."]
     :same_entry(entry) => ["That names {entry} twice."]
+    :unnamed_detail => ["A detail needs a name."]
+    :detail_like_link(field) => ["A detail can't be called {field}. Use link."]
     :not_linked(parent, child) => ["{parent} isn't linked as a parent of {child}."]
     :not_merged(first, second) => ["{first} and {second} aren't merged."]
     :would_loop(ring) => loop_lines(entry_labels(history), ring)

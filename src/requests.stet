@@ -22,6 +22,8 @@ pub type Refusal =
   | entry_exists(Entry)
   | unknown_entry(Entry)
   | same_entry(Entry)
+  | unnamed_detail
+  | detail_like_link(field: Text)
   | not_linked(parent: Entry, child: Entry)
   | not_merged(first: Entry, second: Entry)
   | would_loop(ring: List<Fact>)
@@ -208,6 +210,7 @@ fn change_for(history: History, author: Relative, request: Request) -> Change {
     }
     :set(entry, field, value) => {
       check_known(history, [entry])
+      check_field(field)
       :set(entry, field, value)
     }
     :link(parent, child) => {
@@ -241,6 +244,12 @@ fn check_known(history: History, entries: [Str]) {
   for entry in entries {
     if not has_entry(history, entry) { fail Refusal.unknown_entry(entry) }
   }
+}
+
+// `show` lists a person's links among their details, under these two names.
+fn check_field(field: Str) {
+  if field.is_empty() { fail Refusal.unnamed_detail }
+  if field is "parent" | "child" { fail Refusal.detail_like_link(field) }
 }
 
 fn check_pair(history: History, first: Str, second: Str) {
