@@ -5,6 +5,7 @@ import ./edits { Change, Edit, EditId }
 import ./history { History }
 import ./report
 import ./requests { Refusal, Request, edit_for }
+import ./session { Session }
 import ./tree { Fact, Tree }
 
 const relatives: List<Text> = ["ann", "bo", "cy"]
@@ -308,4 +309,76 @@ test "the generated histories have loops, withdrawals and edits that wait" {
   expect histories.count(history => not Tree.of(history).set_aside.is_empty()) >= 5
   expect histories.count(history => not Tree.of(history).waiting.is_empty()) >= 1
   expect histories.count(history => not history.withdrawals().is_empty()) >= 5
+}
+
+// Three relatives who have twice made clashing edits, and then exchanged them.
+fn tangled_session(seed: Int) -> Session {
+  var session = Session(seed), rng = random.new(seed)
+  _ = session.run(:relatives(relatives))
+  for name in relatives {
+    for tag in tags { _ = session.run(:act(name, :ask(:add(tag, tag)))) }
+  }
+
+  _ = session.run(:settle)
+  for _ in 0..2 {
+    for _ in 0..15 {
+      _ = session.run(:act(pick(edit rng, relatives), :ask(any_request(edit rng))))
+    }
+
+    _ = session.run(:settle)
+  }
+
+  session
+}
+
+fn held_by_ann(session: Session) -> List<Edit> {
+  world = session.simulator else panic("the relatives have been named")
+  held = world.history("ann") else panic("Ann's copy is running")
+  held.edits
+}
+
+// What Ann is told below the confirmation of each undo that she could make next, with what the
+// model says that it did to her other edits.
+fn told_and_expected(seed: Int) -> List<(List<Text>, List<Text>)> {
+  start = tangled_session(seed)
+  held = held_by_ann(start)
+  before = model_of(held)
+  var answers = List<(List<Text>, List<Text>)>()
+  for a in all_entries {
+    for b in all_entries {
+      for request in [Request.unlink(a, b), :separate(a, b)] {
+        var session = copy start
+        lines = session.run(:act("ann", :ask(request)))
+        if held_by_ann(session) == held { continue }
+
+        after = model_of(held_by_ann(session))
+        var expected = List<Text>()
+        for item in held.sorted_by(each => (each.time, each.id.author[..])) {
+          if before.set_aside.has(item.id) and after.in_effect.has(item) {
+            expected.push("  Now in effect: {report.edit_text(item)}")
+          }
+
+          if before.in_effect.has(item) and after.set_aside.has(item.id) {
+            expected.push("  Now set aside: {report.edit_text(item)}")
+          }
+        }
+
+        answers.push((copy lines[1..], expected))
+      }
+    }
+  }
+
+  answers
+}
+
+test "an undo tells its author just what it brought back or pushed aside, in order" (seed: Int) {
+  for (told, expected) in told_and_expected(seed) { expect told == expected }
+}
+
+test "the generated undos bring edits back, push them aside, or do neither" {
+  answers = [0, 1, 2, 3, 4, 5].flat_map(seed => told_and_expected(seed))
+  expect answers.any(((_, expected)) => expected.is_empty())
+  for kind in ["Now in effect", "Now set aside"] {
+    expect answers.any(((_, expected)) => expected.any(line => line.contains(kind)))
+  }
 }
