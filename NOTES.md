@@ -4,7 +4,7 @@
 - SPEC.md doesn't say whether an edit that was set aside stays so for good. Here it takes effect
   once the loop is gone, because a separation has to give back the links that the merge was
   blocking. An edit that comes back this way keeps its rank, so it can push a later one aside.
-  That may be a link of the very entry that's being separated, and only `show` and `log` say so.
+  That may be a link of the very entry that's being separated.
   Should the edit that comes back give way instead?
 - Should a separation give back a link that was unlinked while the two were merged? Today `unlink`
   withdraws both entries' links to the other person for good.
@@ -25,6 +25,8 @@
 5. Once my copy has confirmed an edit, no crash loses it, and its number is never used for another.
 6. Once messages get through again, every copy gets every edit.
 7. `unlink` withdraws nothing but links from the parent that I named to the child that I named.
+8. When my `unlink` or `separate` is confirmed, I'm told of every link and merge that it brought back
+   or pushed aside on my copy, and of no other.
 
 ## Other rules that a user would notice
 - A link or a merge that closes a loop on its author's own copy is refused, and makes no edit.
@@ -38,6 +40,8 @@
 - Where merges form a chain, `separate` withdraws the last one that joined the two entries, and any
   others that would join them again. Entries that were only merged through each other come apart too.
 - `unlink` and `separate` also withdraw a link or a merge that's set aside, so that it can't return.
+- An undo doesn't list an edit that it withdrew, or one that stays set aside, even for a new reason.
+  An undo that isn't confirmed lists nothing, and nor do edits that arrive from peers.
 - A detail called exactly `parent` or `child`, or with an empty name, is refused whatever its value,
   and makes no edit. An unknown entry is reported first.
 - Erasing a merged person's detail also hides their other entries' older values, until a separation.

@@ -42,6 +42,13 @@ Ann's entry `tom` is `ann/tom` to everyone, and she can leave off the `ann/`.
 | `ann: crash`, `ann: restart` | Stops her node, or starts it from its disk |
 | `ann: crash saving 40` | Crashes her node once 40% of its next save is written |
 
+An unlink or a separation can bring back an edit that was set aside, and that can push a later one
+aside. Its confirmation lists both kinds together, in order of rank:
+
+    ann#7 separate ann/ada ann/addie, withdrawing ann#5
+      Now in effect: bo#1 link ann/addie ann/may
+      Now set aside: ann#6 link ann/may ann/addie
+
 ## How it decides
 - **Rank.** Edits are ordered by Lamport time, and then by their author's name, so an edit ranks
   after all that its author had seen. A copy works out its tree from its edits in that order.

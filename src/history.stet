@@ -36,6 +36,12 @@ pub fn History.add(edit self, item: Edit) {
   if not @has(item) { @edits.insert(@position(item), item) }
 }
 
+// The edits that rank before this one. For a copy's own newest edit, that's all that it held when
+// it made it.
+pub fn History.before(self, item: Edit) -> History {
+  History { edits: copy @edits[..@position(item)] }
+}
+
 // Whether the edit is among these, with no repeat of it before it.
 pub spec fn comes_first(items: [Edit], item: Edit) -> Bool {
   any at in 0..items.size {

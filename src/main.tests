@@ -419,3 +419,24 @@ test "an undo lists nothing until it's confirmed, nor an edit that stays set asi
     expect run_command("run", input: input) == CommandResult { stdout }
   })
 }
+
+test "an undo that's saved but not confirmed lists nothing, even after a restart" with scenarios {
+  input = """
+    relatives ann bo
+    ann: add ada Ada
+    ann: add tom Tom
+    settle
+    ann: link ada tom
+    bo: link ann/tom ann/ada
+    settle
+    ann: crash saving 100
+    ann: unlink ada tom
+    ann: restart
+    ann: set tom born 1901
+    """
+  with_tool(() => {
+    expect run_command("run", input: input).stdout.ends_with(
+      "ann crashed while saving, so the edit isn't confirmed.\nann#5 set ann/tom born 1901\n"
+    )
+  })
+}

@@ -1,9 +1,10 @@
-// Puts a tree, a history and a refusal into words. Each result is a list of lines.
+// Puts a tree, a history, a new edit and a refusal into words. Each result is a list of lines.
 import shlex
 import ./edits { Change, Edit, EditId, Entry, name_field }
 import ./history { History }
 import ./requests { Refusal }
 import ./tree { Fact, Person, Tree }
+import ./undo
 
 pub fn indented(lines: [Text]) -> List<Text> { lines.map(line => "  {line}") }
 
@@ -99,6 +100,15 @@ pub fn log_lines(history: History) -> List<Text> {
       edit_text(item)
     }
   })
+}
+
+// `history` is that of the copy that has just made the edit.
+pub fn confirmation_lines(history: History, made: Edit) -> List<Text> {
+  if made.change.withdraws().is_empty() { return [edit_text(made)] }
+  [edit_text(made)] + indented(undo.reversals(history.before(made), history).map(reversal => {
+    state = if reversal.is_now_set_aside { "set aside" } else { "in effect" }
+    "Now {state}: {edit_text(reversal.item)}"
+  }))
 }
 
 pub fn edit_text(item: Edit) -> Text { "{item.id} {change_text(item.change)}" }

@@ -82,3 +82,17 @@ test "a detail is refused just when it would be shown like a link, or with no na
     }
   }
 }
+
+test "an undo lists links and merges in order of rank, with the two kinds mixed" {
+  merged = concurrently(
+    [:link("c", "a"), :link("d", "b"), :merge("a", "b"), :merge("c", "d")],
+    [:set("a", "born", "1901"), :set("b", "born", "1902"), :link("b", "c"), :link("b", "a")],
+  )
+  made = edit_for(merged, "ann", :separate("a", "b"))
+  expect confirmation_lines(after(merged, "ann", [made.change]), made).join("\n") == """
+    ann#5 separate a b, withdrawing ann#3
+      Now in effect: bo#3 link b c
+      Now set aside: ann#4 merge c d
+      Now in effect: bo#4 link b a
+    """
+}

@@ -112,7 +112,8 @@ fn ask(edit world: Simulator, relative: Relative, request: Request) -> List<Text
     }
   }
 
-  [report.edit_text(made)]
+  held = world.history(relative) else panic("a node that confirms an edit is running")
+  report.confirmation_lines(held, made)
 }
 
 fn down_line(relative: Str) -> Text { "{relative}'s copy is down." }
