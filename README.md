@@ -87,8 +87,13 @@ rules out a panic. src/meaning.stet defines the words that the claims on a tree 
    the summary doesn't claim, and a copy keeps every edit that reaches it unless its save is cut off.
 7. `unlink` withdraws just the links, not yet withdrawn, from an entry of the parent to an entry of
    the child. If the two are one person, that's only the links that name exactly those entries, in
-   that order. It's never refused when the copy has both entries and such a link. Supposing that no
-   two edits have the same number, `unlink a b` never withdraws a `link b a` of two different entries.
+   that order. If the copy has both entries, it's refused just when there's no such link.
+   Supposing that no two edits have the same number, `unlink a b` never withdraws a `link b a` of two
+   different entries.
+8. From a copy's edits before and after its `unlink` or `separate`, the list of changes has just the
+   edits that went from set aside to in effect or the other way, each once, marked the right way and in
+   order of rank. This supposes that no two edits have the same number. Printing that list, for the
+   right copy and only once the undo is confirmed, is only tested.
 
 `set` is refused just when the copy lacks the entry, or the detail's name is empty, `parent` or
 `child`. Which reason it gives is only tested.
@@ -96,10 +101,10 @@ rules out a panic. src/meaning.stet defines the words that the claims on a tree 
 ## What's only tested
 - The order of rank, and reading which edits an unlink or a separation lists. The proofs take both
   from the code.
-- Which of several merges in a chain `separate` prefers, that an `unlink` with nothing to withdraw is
-  refused, and that other requests are refused only when they should be. Refusing a loop, `unlink`
-  and the tree itself are compared with a plain model of the rules, on random histories. The quick
-  test that clears a harmless link or merge is proved never to clear one that closes a loop.
+- Which of several merges in a chain `separate` prefers, and that `add`, `link` and `merge` are
+  refused only when they should be. Refusing a loop, `unlink`, what an undo prints and the tree itself
+  are compared with a plain model of the rules, on random histories. The quick test that clears a
+  harmless link or merge is proved never to clear one that closes a loop.
 - That a copy takes its peers in turn, and that every copy catches up once the network is mended.
 - That two relatives never share an edit's number, which rests on each node having its own name.
 - That the simulator hands each request and message to the right copy.

@@ -39,6 +39,8 @@ pub fn History.add(edit self, item: Edit) {
 // The edits that rank before this one. For a copy's own newest edit, that's all that it held when
 // it made it.
 pub fn History.before(self, item: Edit) -> History {
+  claim if @edits.last() == item { result.edits + [item] == @edits }
+
   History { edits: copy @edits[..@position(item)] }
 }
 

@@ -58,7 +58,9 @@ pub spec fn accounts_for(
   })
     and (every item in in_effect { items.has(item) and not has_to_wait(items, item) })
     and (every aside in set_aside {
-      any item in items { explains(aside, item, in_effect) }
+      any item in items {
+        explains(aside, item, in_effect) and not has_to_wait(items, item)
+      }
     })
     and every id in waiting {
       any item in items { item.id == id and has_to_wait(items, item) }

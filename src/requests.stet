@@ -36,7 +36,8 @@ pub spec fn is_answer(held: [Edit], request: Request, change: Change) -> Bool {
     :add(_, name) => change is :add(entry, given) and given == name and not is_added(held, entry)
     :set(entry, field, value) => change == :set(entry, field, value)
     :link(parent, child) => change == :link(parent, child)
-    :unlink(parent, child) => change is :unlink(a, b, _) and a == parent and b == child
+    :unlink(parent, child) =>
+      change is :unlink(a, b, links) and a == parent and b == child and links.size > 0
     :merge(first, second) => change == :merge(first, second)
     :separate(first, second) => change is :separate(a, b, merges)
       and a == first

@@ -152,7 +152,9 @@ fn apply(ranked: [Edit], numbers: Map<Entry, Size>, entries: [Entry]) -> Outcome
     }
 
     invariant every aside in set_aside {
-      any done in ranked[..cause] { explains(aside, done, in_effect) }
+      any done in ranked[..cause] {
+        explains(aside, done, in_effect) and not has_to_wait(ranked, done)
+      }
     }
 
     invariant every id in waiting {
