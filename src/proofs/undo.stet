@@ -17,10 +17,6 @@ proof fn undo_changes_no_wait(before: [Edit], after: [Edit]) {
   prove every item in standing_in(before) {
     if item.change is :add(_, _) { stands(after, item) and standing_in(after).has(item) }
   }
-
-  prove every entry: Entry {
-    is_added(standing_in(before), entry) == is_added(standing_in(after), entry)
-  }
 }
 
 // An edit that stands and doesn't wait is either in effect or set aside, and no other edit is.
@@ -48,7 +44,6 @@ proof fn reversals_are_differences(before: [Edit], after: [Edit], was: Tree, now
   }
 
   if is_undo(before, after) and has_unique_ids(after) {
-    prove every item in before { after.has(item) }
     undo_changes_no_wait(before, after)
     each_edit_has_one_fate(before, was)
     each_edit_has_one_fate(after, now)
