@@ -1,20 +1,7 @@
 # Notes
 
 ## Open questions
-- SPEC.md doesn't say whether an edit that was set aside stays so for good. Here it takes effect
-  once the loop is gone, because a separation has to give back the links that the merge was
-  blocking. An edit that comes back this way keeps its rank, so it can push a later one aside.
-  That may be a link of the very entry that's being separated.
-  Should the edit that comes back give way instead?
-- Should a separation give back a link that was unlinked while the two were merged? Today `unlink`
-  withdraws both entries' links to the other person for good.
-- If Ann and Bo both merge the same pair, and Ann separates them before she hears of Bo's merge,
-  they're merged again once she does. Should her separation win?
-- After `merge b c` and `merge a b`, `separate a c` withdraws the later merge, which parts a from b
-  and leaves b with c. Should it refuse, and ask which merge was the wrong one?
-- SPEC.md gives no limit on a person's parents, so there is none.
-- SPEC.md gives no size for a tree, and README.md says how time grows. Does it have to be quick for
-  tens of thousands of people? A copy would then have to keep its tree between requests.
+None.
 
 ## Rules that must always hold
 1. If we hold the same edits, we see the same tree, whatever order they reached us in.
@@ -30,15 +17,20 @@
 
 ## Other rules that a user would notice
 - A link or a merge that closes a loop on its author's own copy is refused, and makes no edit.
+- An edit that was set aside comes back once its loop is gone. It keeps its rank, so it can push a
+  later one aside, even a link of the entry that's being separated.
+- A person may have any number of parents.
 - Repeating a link or a merge is allowed, and makes another edit.
 - An unlink or a separation only withdraws edits that its author held. If someone else made the same
-  link or merge meanwhile, that one stands.
+  link or merge meanwhile, that one stands, so a merge that the separator hadn't seen joins the two
+  again when it arrives.
 - Between two different people, an unlink withdraws the links from any entry of the parent to any
   entry of the child, and a later separation doesn't bring them back.
 - If its two entries are one person on the author's copy, an unlink withdraws just the links that
   name exactly those entries, in that order. If there are none, it's refused.
-- Where merges form a chain, `separate` withdraws the last one that joined the two entries, and any
-  others that would join them again. Entries that were only merged through each other come apart too.
+- Where merges form a chain, `separate` withdraws the last one that joined the two entries, without
+  asking, and any others that would join them again. Entries that were only merged through each other
+  come apart too.
 - `unlink` and `separate` also withdraw a link or a merge that's set aside, so that it can't return.
 - An undo doesn't list an edit that it withdrew, or one that stays set aside, even for a new reason.
   An undo that isn't confirmed lists nothing, and nor do edits that arrive from peers.
@@ -53,3 +45,4 @@
   before it gives up.
 - A message is lost if its sender is offline when it's sent, or its receiver is offline or down when
   it arrives.
+- A tree of a few thousand people has to be quick. One of tens of thousands needn't be.
