@@ -14,6 +14,11 @@ None.
 7. `unlink` withdraws nothing but links from the parent that I named to the child that I named.
 8. When my `unlink` or `separate` is confirmed, I'm told of every link and merge that it brought back
    or pushed aside on my copy, and of no other.
+9. No value drops out of sight unseen. Each is shown, or listed in a dispute, or was replaced by
+   someone whose copy had it for that person.
+10. If we hold the same edits, we see the same disputes, whatever order the edits arrived in, and after
+    any restart.
+11. `choose` never gives an entry a value that only another entry had.
 
 ## Other rules that a user would notice
 - A link or a merge that closes a loop on its author's own copy is refused, and makes no edit.
@@ -36,7 +41,18 @@ None.
   An undo that isn't confirmed lists nothing, and nor do edits that arrive from peers.
 - A detail called exactly `parent` or `child`, or with an empty name, is refused whatever its value,
   and makes no edit. An unknown entry is reported first.
-- Erasing a merged person's detail also hides their other entries' older values, until a separation.
+- An `add` gives a value for `name`, a `set` or a `choose` for its detail, and an erasure the empty one.
+- A `set` or a `choose` replaces every value of its detail that its author's copy then had for that
+  person, on any of their entries, even one already replaced. It replaces no others, not even an older
+  one that was still on its way.
+- A replacement counts only while both edits are on one person. So erasing a merged person's detail
+  also hides their other entries' values, until a separation, and merging again hides them again.
+- A detail is disputed when the values that nothing replaces aren't all the same text. An edit that's
+  waiting for its entry neither gives a value nor replaces one.
+- A `set` that was saved before there were disputes doesn't say what its author had, so it replaces
+  nothing, and an old correction shows as a dispute until someone settles it.
+- A refused `choose` makes no edit. It reports an unknown entry first, then a detail that isn't
+  disputed, and then a value that isn't one of the disputed ones.
 - An edit that arrives before an entry that it names is kept and listed as waiting, and takes effect
   when the entry arrives.
 - An edit whose save was cut off isn't confirmed, but is kept and spreads if all of it was written.
