@@ -58,8 +58,25 @@ pub fn Change.assignment(self) -> Assignment? {
   }
 }
 
-// `time` is a Lamport clock: it's above the time of every edit that the author held.
-pub data Edit { id: EditId, time: Int, change: Change }
+// The values of a detail that a set's author had for that person. Listing them all would make each
+// correction longer than the last, so most are given by `up_to`.
+pub data Seen {
+  entries: List<Entry> = [],  // The values were on these entries.
+  up_to: List<EditId> = [],   // The author had each of these edits, and all with lower numbers.
+  others: List<EditId> = [],  // The values that `up_to` leaves out.
+}
+
+pub fn Seen.has(self, entry: Str, id: EditId) -> Bool {
+  (@up_to.any(last => last.author == id.author and id.serial <= last.serial) or @others.has(id))
+    and @entries.any(each => each == entry)
+}
+
+pub data Edit {
+  id: EditId,
+  time: Int,  // A Lamport clock: it's above the time of every edit that the author held.
+  change: Change,
+  replaces: Seen = Seen {},  // Only a set replaces anything.
+}
 
 pub Edit is Bytes
 

@@ -1,3 +1,4 @@
+import codec
 import ./samples { concurrently, four_people, id }
 
 test "edits read back as they were saved" (first: List<Edit>, second: List<Edit>) {
@@ -22,4 +23,15 @@ test "a journal that's cut at any byte gives back the records before the cut" {
 test "a whole record that can't be read is reported, and not skipped" {
   good = encode(four_people().edits)
   expect decode(good + [0, 0, 0, 1, 255] + good) fails Damaged { offset: good.size }
+}
+
+test "a journal from before there were disputes still opens, and its sets replace nothing" {
+  saved = codec.from_hex(
+    "0000001983d85d2073d8c682b4162cf50143616e6ec24d294161414101"
+      + "0000001e83d85d2073d8c682b4162cf50243616e6ec324c1416144626f726e413102"
+  ) else panic("not hex")
+  expect decode(saved).edits == [
+    Edit { id: id("ann", 1), time: 1, change: :add("a", "A") },
+    Edit { id: id("ann", 2), time: 2, change: :set("a", "born", "1") },
+  ]
 }

@@ -26,18 +26,26 @@ fn any_request(edit rng: random.Rng) -> Request {
   }
 }
 
-// The three copies, and a fourth that has everything.
-fn tangled_histories(seed: Int) -> List<History> {
+data Tangle {
+  histories: List<History>,            // The three copies, and a fourth that has everything.
+  made_from: Map<EditId, List<Edit>>,  // What each edit's author held.
+}
+
+fn tangled_histories(seed: Int) -> List<History> { tangle(seed, any_request).histories }
+
+fn tangle(seed: Int, next_request: fn(edit random.Rng) -> Request) -> Tangle {
   var rng = random.new(seed), copies = List.filled(3, History()), everything = History()
+  var made_from = Map<EditId, List<Edit>>()
   for round in 0..14 {
     for at, author in relatives {
       request: Request = if round < tags.size {
         :add(tags[round], tags[round])
       } else {
-        any_request(edit rng)
+        next_request(edit rng)
       }
 
       made = edit_for(copies[at], author, request) catch _ { continue }
+      made_from[made.id] = copies[at].edits
       copies[at].add(made)
       everything.add(made)
     }
@@ -48,7 +56,7 @@ fn tangled_histories(seed: Int) -> List<History> {
     }
   }
 
-  copies + [everything]
+  Tangle { histories: copies + [everything], made_from }
 }
 
 // Pairs of entries: those that are one person, and those where the first is a parent of the second.
@@ -380,5 +388,55 @@ test "the generated undos bring edits back, push them aside, or do neither" {
   expect answers.any(((_, expected)) => expected.is_empty())
   for kind in ["Now in effect", "Now set aside"] {
     expect answers.any(((_, expected)) => expected.any(line => line.contains(kind)))
+  }
+}
+
+// Like any_request, but mostly about details.
+fn any_quarrel(edit rng: random.Rng) -> Request {
+  if rng.below(2) == 0 { return any_request(edit rng) }
+  entry = pick(edit rng, all_entries)
+  :set(entry, pick(edit rng, ["name", "born", "born"]), pick(edit rng, ["", "1", "2"]))
+}
+
+data Given { id: EditId, entry: Text, field: Text, text: Text }
+
+fn given_by(item: Edit) -> Given? {
+  match item.change {
+    :add(entry, text) => Given { id: item.id, entry, field: "name", text }
+    :set(entry, field, text) => Given { id: item.id, entry, field, text }
+    else => none
+  }
+}
+
+// The values of a detail for the person that the entry belongs to, in order of rank.
+fn Model.values(self, pairs: Pairs, entry: Text, field: Str) -> List<Given> {
+  @in_effect
+    .filter_map(item => given_by(item))
+    .filter(given => given.field == field and pairs.same.has((given.entry, entry)))
+}
+
+// Each set, paired with each value that it replaces. This goes by what the set's author held, and
+// not by what the edit records.
+fn Tangle.replacements(self) -> Set<(EditId, EditId)> {
+  var replacements = Set<(EditId, EditId)>()
+  for item in @histories[3].edits {
+    :set(entry, field, _) = item.change else continue
+    model = model_of(@made_from[item.id])
+    pairs = pairs_from(model.entries, model.in_effect)
+    for given in model.values(pairs, entry, field) { replacements.add((item.id, given.id)) }
+  }
+
+  replacements
+}
+
+test "a set replaces the values that its author had for that person, and no others" (seed: Int) {
+  tangled = tangle(seed, any_quarrel)
+  replacements = tangled.replacements()
+  all_edits = tangled.histories[3].edits
+  for item in all_edits {
+    for given in all_edits.filter_map(other => given_by(other)) {
+      expect (given_by(item)?.field == given.field and item.replaces.has(given.entry, given.id))
+        == replacements.has((item.id, given.id))
+    }
   }
 }

@@ -7,6 +7,7 @@ import ./history { History, standing_in, stands }
 import ./meaning { are_joined, has_unique_ids, is_added, parts, without }
 import ./shortcut { may_close_loop }
 import ./tree { Fact, Tree }
+import ./values
 
 // An entry in a request stands for the whole person that it's part of, but the edit stays with that
 // entry after a separation.
@@ -97,7 +98,8 @@ pub fn edit_for(history: History, author: Relative, request: Request) -> Edit {
     succeeds == (is_added(history.edits, entry) and field is not "" | "parent" | "child")
   }
 
-  made = history.next_edit(author, change_for(history, author, request))
+  var made = history.next_edit(author, change_for(history, author, request))
+  if made.change is :set(entry, field, _) { made.replaces = values.seen(history, entry, field) }
   if may_close_loop(history, made) {
     var trial = history
     trial.add(made)

@@ -1,6 +1,8 @@
 // Helpers for writing a history by hand.
 import ./edits { Change, Edit, EditId }
 import ./history { History }
+import ./tree { Tree }
+import ./values
 
 pub fn id(author: Str, serial: Int) -> EditId { EditId { author, serial } }
 
@@ -13,7 +15,15 @@ pub fn history_of(items: [Edit]) -> History {
 // The history after the author has made these changes.
 pub fn after(before: History, author: Str, changes: [Change]) -> History {
   var history = before
-  for change in changes { history.add(history.next_edit(author, change)) }
+  for change in changes {
+    var made = history.next_edit(author, change)
+    if change is :set(entry, field, _) and Tree.of(history).person_of.has(entry) {
+      made.replaces = values.seen(history, entry, field)
+    }
+
+    history.add(made)
+  }
+
   history
 }
 
