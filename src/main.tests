@@ -407,7 +407,7 @@ test "an undo lists nothing until it's confirmed, nor an edit that stays set asi
     ann#4 unlink ann/tom ann/thomas, withdrawing ann#3
       Now in effect: bo#1 merge ann/tom ann/thomas
     ann's log:
-      ann#1 add ann/tom Tom [name replaced by ann#2]
+      ann#1 add ann/tom Tom [name disputed by ann#2]
       ann#2 add ann/thomas Thomas
       ann#3 link ann/tom ann/thomas [withdrawn by ann#4]
       bo#1 merge ann/tom ann/thomas

@@ -1,6 +1,7 @@
 // Compares the tree with a slow, plain model of the rules, on histories that three relatives make
 // by editing a few entries and passing single edits to each other in any order.
 import random
+import ./disputes
 import ./edits { Change, Edit, EditId }
 import ./history { History }
 import ./report
@@ -181,7 +182,7 @@ fn Model.title(self, pairs: Pairs, entry: Text) -> Text {
 }
 
 // Each line that's printed about a person, with the title that it comes under.
-fn Model.printed(self) -> List<(Text, Text)> {
+fn Model.printed(self, replacements: Set<(EditId, EditId)>) -> List<(Text, Text)> {
   pairs = pairs_from(@entries, @in_effect)
   people = @entries.filter(entry => @members(pairs, entry)[0] == entry)
   var lines = List<(Text, Text)>()
@@ -190,6 +191,15 @@ fn Model.printed(self) -> List<(Text, Text)> {
     lines.push((title, title))
     born = @detail(pairs, entry, "born")
     if born != "" { lines.push((title, "  born: {born}")) }
+    for (field, open) in @disputes(pairs, replacements, entry) {
+      var texts = List<Text>()
+      for given in open {
+        _ = texts.push_unique(if given.text == "" { "''" } else { given.text })
+      }
+
+      lines.push((title, "  Disputed {field}: {texts.join(" or ")}"))
+    }
+
     for other in people {
       if pairs.parent.has((other, entry)) {
         lines.push((title, "  parent: {@title(pairs, other)}"))
@@ -202,8 +212,9 @@ fn Model.printed(self) -> List<(Text, Text)> {
   lines
 }
 
-test "show prints the model's people, details and links, and no others" (seed: Int) {
-  history = tangled_histories(seed)[3]
+test "show prints the model's people, details, disputes and links, and no others" (seed: Int) {
+  tangled = tangle(seed, any_request)
+  history = tangled.histories[3]
   model = model_of(history.edits)
   lines = report.tree_lines(history)
   var printed = List<(Text, Text)>(), title = ""
@@ -213,7 +224,7 @@ test "show prints the model's people, details and links, and no others" (seed: I
     printed.push((title, line))
   }
 
-  expect printed.sorted() == model.printed().sorted()
+  expect printed.sorted() == model.printed(tangled.replacements()).sorted()
   headings = lines.filter(line => line.starts_with("Set aside: "))
   expect headings.size == model.set_aside.size
   for at, id in model.set_aside { expect headings[at].starts_with("Set aside: {id} ") }
@@ -438,5 +449,50 @@ test "a set replaces the values that its author had for that person, and no othe
       expect (given_by(item)?.field == given.field and item.replaces.has(given.entry, given.id))
         == replacements.has((item.id, given.id))
     }
+  }
+}
+
+// Each disputed detail of the entry's person, with its open values.
+fn Model.disputes(
+  self,
+  pairs: Pairs,
+  replacements: Set<(EditId, EditId)>,
+  entry: Text,
+) -> List<(Text, List<Given>)> {
+  var found = List<(Text, List<Given>)>()
+  for field in ["name", "born"] {
+    all = @values(pairs, entry, field)
+    open = all.filter(given => not all.any(other => replacements.has((other.id, given.id))))
+    if Set.of(open.map(given => given.text)).size > 1 { found.push((field, open)) }
+  }
+
+  found
+}
+
+test "every copy has the model's disputes, whichever edits it's missing" (seed: Int) {
+  tangled = tangle(seed, any_quarrel)
+  replacements = tangled.replacements()
+  for history in tangled.histories {
+    shown = Tree.of(history)
+    found = disputes.of_people(history, shown)
+    model = model_of(history.edits)
+    pairs = pairs_from(model.entries, model.in_effect)
+    log = report.log_lines(history)
+    var disputed_count = 0
+    for at, person in shown.people {
+      expected = model.disputes(pairs, replacements, person.entries[0])
+      expect found[at].map(dispute => (dispute.field, dispute.open.map(detail => detail.source)))
+        == expected.map(((field, open)) => (field, open.map(given => given.id)))
+      for (field, open) in expected {
+        latest = open[open.size - 1]
+        for given in open.filter(each => each.text != latest.text) {
+          remark = "[{field} disputed by {latest.id}]"
+          expect log.any(line => line.starts_with("{given.id} ") and line.ends_with(remark))
+          disputed_count += 1
+        }
+      }
+    }
+
+    expect log.count(line => line.contains(" disputed by ")) == disputed_count
   }
 }

@@ -1,5 +1,6 @@
 // Puts a tree, a history, a new edit and a refusal into words. Each result is a list of lines.
 import shlex
+import ./disputes
 import ./edits { Change, Edit, EditId, Entry, name_field }
 import ./history { History }
 import ./requests { Refusal }
@@ -16,6 +17,7 @@ pub fn tree_lines(history: History) -> List<Text> {
     for parent in person.parents { children[parent].push(child) }
   }
 
+  disputed = disputes.of_people(history, shown)
   var lines = List<Text>()
   for at, person in shown.people {
     lines.push(title(person))
@@ -23,6 +25,11 @@ pub fn tree_lines(history: History) -> List<Text> {
       if field != name_field and not detail.value.is_empty() {
         lines.push("  {field}: {detail.value}")
       }
+    }
+
+    for dispute in disputed[at] {
+      texts = Set.of(dispute.open.map(detail => detail.value))
+      lines.push("  Disputed {dispute.field}: {texts.map(text => shlex.quote(text)).join(" or ")}")
     }
 
     for parent in person.parents { lines.push("  parent: {title(shown.people[parent])}") }
@@ -85,6 +92,15 @@ pub fn log_lines(history: History) -> List<Text> {
     person = shown.person(given.entry) else continue
     winner = person.details[given.field].source
     if winner != item.id { remarks[item.id] = "{given.field} replaced by {winner}" }
+  }
+
+  for at, of_person in disputes.of_people(history, shown) {
+    for dispute in of_person {
+      winner = shown.people[at].details[dispute.field]
+      for detail in dispute.open.filter(each => each.value != winner.value) {
+        remarks[detail.source] = "{dispute.field} disputed by {winner.source}"
+      }
+    }
   }
 
   for target, undo in history.withdrawals() { remarks[target] = "withdrawn by {undo}" }

@@ -13,8 +13,10 @@ test "a tree lists its people, and says why each edit is left out" {
   expect tree_lines(eventful_history()).join("\n") == """
     A (a)
       born: 1901
+      Disputed born: 'about 1900' or 1901
       child: C (b = c)
     C (b = c)
+      Disputed name: B or C
       parent: A (a)
     Unnamed (d)
     Set aside: bo#3 link c a
@@ -29,11 +31,11 @@ test "a tree lists its people, and says why each edit is left out" {
 test "the log keeps every edit, and says what became of it" {
   expect log_lines(eventful_history()).join("\n") == """
     gran#1 add a A
-    gran#2 add b B [name replaced by gran#3]
+    gran#2 add b B [name disputed by gran#3]
     gran#3 add c C
     gran#4 add d D [name replaced by bo#2]
     ann#1 link a b
-    bo#1 set a born 'about 1900' [born replaced by ann#3]
+    bo#1 set a born 'about 1900' [born disputed by ann#3]
     ann#2 merge b c
     bo#2 set d name ''
     ann#3 set a born 1901
@@ -55,7 +57,8 @@ test "an erased detail isn't shown, and hides a merged entry's older value until
   expect tree_lines(erased) == apart
 
   merged = after(erased, "ann", [:merge("a", "b")])
-  expect tree_lines(merged) == ["B (a = b)"]
+  expect tree_lines(merged)
+    == ["B (a = b)", "  Disputed name: A or B", "  Disputed born: 1901 or ''"]
   expect tree_lines(after(merged, "ann", [:separate("a", "b", [id("ann", 5)])])) == apart
 }
 
@@ -95,4 +98,11 @@ test "an undo lists links and merges in order of rank, with the two kinds mixed"
       Now set aside: ann#4 merge c d
       Now in effect: bo#4 link b a
     """
+}
+
+test "a disputed value is quoted as it is in the log" (text: Text) {
+  history = concurrently([:set("a", "born", text)], [:set("a", "born", "{text}x")])
+  quoted =
+    history.edits.last_items(2).map(item => copy edit_text(item).cut_text(" born ").1 else "")
+  expect tree_lines(history)[2] == "  Disputed born: {quoted.join(" or ")}"
 }
