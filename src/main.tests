@@ -440,3 +440,108 @@ test "an undo that's saved but not confirmed lists nothing, even after a restart
     )
   })
 }
+
+test "details that were set apart are disputed until someone who has them all sets one"
+    with scenarios {
+  input = """
+    relatives ann bo cy
+    ann: add tom Tom
+    ann: set tom born 1899
+    ann: set tom born 1900
+    settle
+    ann: set tom born 1901
+    bo: set ann/tom born 1902
+    cy: set ann/tom born 1901
+    ann: set tom home York
+    bo: set ann/tom home York
+    settle
+    bo: show
+    bo: disputes
+    bo: log
+    bo: set ann/tom born 1903
+    bo: show
+    """
+  stdout = """
+    ann#1 add ann/tom Tom
+    ann#2 set ann/tom born 1899
+    ann#3 set ann/tom born 1900
+    Settled after 1 tick: ann, bo, cy.
+    ann#4 set ann/tom born 1901
+    bo#1 set ann/tom born 1902
+    cy#1 set ann/tom born 1901
+    ann#5 set ann/tom home York
+    bo#2 set ann/tom home York
+    Settled after 1 tick: ann, bo, cy.
+    bo's tree, from 8 edits:
+      Tom (ann/tom)
+        born: 1901
+        home: York
+        Disputed born: 1901 or 1902
+    bo's disputes:
+      born of Tom (ann/tom)
+        ann#4 set ann/tom born 1901
+        bo#1 set ann/tom born 1902
+        cy#1 set ann/tom born 1901
+    bo's log:
+      ann#1 add ann/tom Tom
+      ann#2 set ann/tom born 1899 [born replaced by cy#1]
+      ann#3 set ann/tom born 1900 [born replaced by cy#1]
+      ann#4 set ann/tom born 1901 [born replaced by cy#1]
+      bo#1 set ann/tom born 1902 [born disputed by cy#1]
+      cy#1 set ann/tom born 1901
+      ann#5 set ann/tom home York [home replaced by bo#2]
+      bo#2 set ann/tom home York
+    bo#3 set ann/tom born 1903
+    bo's tree, from 9 edits:
+      Tom (ann/tom)
+        born: 1903
+        home: York
+
+    """
+  with_tool(() => {
+    expect run_command("run", input: input) == CommandResult { stdout }
+  })
+}
+
+test "a set settles a dispute, and stays with the entry that it named" with scenarios {
+  input = """
+    relatives ann
+    ann: add a Tom
+    ann: add b Tom
+    ann: set a born 1901
+    ann: set b born 1902
+    ann: merge a b
+    ann: disputes
+    ann: set b born 1903
+    ann: set a born 1904
+    ann: show
+    ann: separate a b
+    ann: show
+    """
+  stdout = """
+    ann#1 add ann/a Tom
+    ann#2 add ann/b Tom
+    ann#3 set ann/a born 1901
+    ann#4 set ann/b born 1902
+    ann#5 merge ann/a ann/b
+    ann's disputes:
+      born of Tom (ann/a = ann/b)
+        ann#3 set ann/a born 1901
+        ann#4 set ann/b born 1902
+    ann#6 set ann/b born 1903
+    ann#7 set ann/a born 1904
+    ann's tree, from 7 edits:
+      Tom (ann/a = ann/b)
+        born: 1904
+    ann#8 separate ann/a ann/b, withdrawing ann#5
+    ann's tree, from 8 edits:
+      Tom (ann/a)
+        born: 1904
+      Tom (ann/b)
+        born: 1903
+
+    """
+  with_tool(() => {
+    expect run_command("run", input: input) == CommandResult { stdout }
+  })
+}

@@ -83,6 +83,25 @@ fn loop_lines(labels: Map<Entry, Text>, ring: [Fact]) -> List<Text> {
   lines
 }
 
+// Everyone's disputes, or just those of one entry's person, each with the edits of its open values.
+// Fails with a Refusal if the copy lacks that entry.
+pub fn dispute_lines(history: History, only: Entry?) -> List<Text> {
+  shown = Tree.of(history)
+  if only is some(entry) and not shown.person_of.has(entry) { fail Refusal.unknown_entry(entry) }
+
+  by_id = Map.of(history.edits, item => (item.id, item))
+  var lines = List<Text>()
+  for at, of_person in disputes.of_people(history, shown) {
+    if only is some(entry) and shown.person_of[entry] != at { continue }
+    for dispute in of_person {
+      lines.push("{dispute.field} of {title(shown.people[at])}")
+      for detail in dispute.open { lines.push("  {edit_text(by_id[detail.source])}") }
+    }
+  }
+
+  if lines.is_empty() { ["None."] } else { lines }
+}
+
 // Every edit in order of rank, with what became of any that has no effect.
 pub fn log_lines(history: History) -> List<Text> {
   shown = Tree.of(history)

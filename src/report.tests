@@ -106,3 +106,14 @@ test "a disputed value is quoted as it is in the log" (text: Text) {
     history.edits.last_items(2).map(item => copy edit_text(item).cut_text(" born ").1 else "")
   expect tree_lines(history)[2] == "  Disputed born: {quoted.join(" or ")}"
 }
+
+test "disputes are listed in the order of the tree, or for just one person" {
+  history = eventful_history()
+  of_a: List<Text> = ["born of A (a)", "  bo#1 set a born 'about 1900'", "  ann#3 set a born 1901"]
+  of_b: List<Text> = ["name of C (b = c)", "  gran#2 add b B", "  gran#3 add c C"]
+  expect dispute_lines(history, none) == of_a + of_b
+  expect dispute_lines(history, "a") == of_a
+  expect dispute_lines(history, Text(each("b", "c"))) == of_b
+  expect dispute_lines(history, "d") == ["None."]
+  expect dispute_lines(history, "e") fails Refusal.unknown_entry("e")
+}

@@ -17,6 +17,7 @@ pub type Action =
   | ask(Request)
   | show
   | log
+  | disputes(of: Entry?)
   | offline
   | online
   | crash
@@ -56,6 +57,7 @@ table Usage | operands: Str {
   separate  | " ENTRY ENTRY"
   show      | ""
   log       | ""
+  disputes  | " [ENTRY]"
   offline   | ""
   online    | ""
   crash     | " [saving PERCENT]"
@@ -72,6 +74,8 @@ fn parse_action(relative: Str, words: [Text]) -> Action {
     ["separate", a, b] => :ask(:separate(resolve(relative, a), resolve(relative, b)))
     ["show"] => :show
     ["log"] => :log
+    ["disputes"] => :disputes(none)
+    ["disputes", entry] => :disputes(resolve(relative, entry))
     ["offline"] => :offline
     ["online"] => :online
     ["crash"] => :crash

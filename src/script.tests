@@ -12,12 +12,15 @@ test parse {
   "wait 12  # ticks"          => :wait(12)
   `ann: add tom "Tom O'Neil"` => :act("ann", :ask(:add("tom", "Tom O'Neil")))
   "ann: link tom bo/ada"      => :act("ann", :ask(:link("ann/tom", "bo/ada")))
+  "bo: disputes"              => :act("bo", :disputes(none))
+  "bo: disputes tom"          => :act("bo", :disputes("bo/tom"))
   "bo: crash saving 40"       => :act("bo", :crash_in_save(40))
 }
 
 test mistake_in {
   "ann: add tom O'Neil"   => "a quote isn't closed"
   "ann: add tom Tom Reed" => "expected `ann: add TAG NAME`"
+  "ann: disputes a b"     => "expected `ann: disputes [ENTRY]`"
   "ann: add bo/tom Tom"   => "a relative's name or a tag can't be empty or have a slash"
   "relatives ann ann/bo"  => "a relative's name or a tag can't be empty or have a slash"
   "relatives ann ann"     => "two relatives have the same name"

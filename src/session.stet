@@ -1,5 +1,6 @@
 // Runs a script's commands on a simulator, and returns the lines that each one prints.
 import ./edits { Relative }
+import ./history { History }
 import ./machine { NotRunning }
 import ./node { PowerCut }
 import ./report { indented }
@@ -90,6 +91,14 @@ fn act(edit world: Simulator, relative: Relative, action: Action) -> List<Text> 
       held = world.history(relative) else return [down_line(relative)]
       return ["{relative}'s log:"] + indented(report.log_lines(held))
     }
+    :disputes(entry) => {
+      held = world.history(relative) else return [down_line(relative)]
+      lines = report.dispute_lines(held, entry) catch refusal {
+        return refused(relative, held, refusal)
+      }
+
+      return ["{relative}'s disputes:"] + indented(lines)
+    }
     :offline => world.network.set_online(relative, false)
     :online => world.network.set_online(relative, true)
     :crash => world.crash(relative)
@@ -107,13 +116,17 @@ fn ask(edit world: Simulator, relative: Relative, request: Request) -> List<Text
       PowerCut(_) => ["{relative} crashed while saving, so the edit isn't confirmed."]
       Refusal(refusal) => {
         held = world.history(relative) else panic("a node that refuses is running")
-        ["{relative}'s copy refuses:"] + indented(report.refusal_lines(held, refusal))
+        refused(relative, held, refusal)
       }
     }
   }
 
   held = world.history(relative) else panic("a node that confirms an edit is running")
   report.confirmation_lines(held, made)
+}
+
+fn refused(relative: Str, held: History, refusal: Refusal) -> List<Text> {
+  ["{relative}'s copy refuses:"] + indented(report.refusal_lines(held, refusal))
 }
 
 fn down_line(relative: Str) -> Text { "{relative}'s copy is down." }
