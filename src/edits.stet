@@ -76,6 +76,7 @@ pub data Edit {
   time: Int,  // A Lamport clock: it's above the time of every edit that the author held.
   change: Change,
   replaces: Seen = Seen {},  // Only a set replaces anything.
+  is_choice: Bool = false,   // A `choose` makes a set, which differs only in how it's printed.
 }
 
 pub Edit is Bytes

@@ -545,3 +545,187 @@ test "a set settles a dispute, and stays with the entry that it named" with scen
     expect run_command("run", input: input) == CommandResult { stdout }
   })
 }
+
+test "a choice stays with the entry that gave its value, through a separation and a new merge"
+    with scenarios {
+  input = """
+    relatives ann bo
+    ann: add ada "Ada Louise Reed"
+    ann: set ada born "3 May 1901"
+    bo: add granny Granny
+    bo: set granny born "about 1900"
+    bo: set granny home Leeds
+    bo: add may May
+    bo: link granny may
+    settle
+    ann: merge ada bo/granny
+    ann: show
+    ann: disputes
+    ann: choose ada born "about 1900"
+    ann: choose bo/granny name "Ada Louise Reed"
+    settle
+    bo: show
+    bo: separate granny ann/ada
+    bo: show
+    bo: merge granny ann/ada
+    bo: disputes
+    """
+  stdout = """
+    ann#1 add ann/ada 'Ada Louise Reed'
+    ann#2 set ann/ada born '3 May 1901'
+    bo#1 add bo/granny Granny
+    bo#2 set bo/granny born 'about 1900'
+    bo#3 set bo/granny home Leeds
+    bo#4 add bo/may May
+    bo#5 link bo/granny bo/may
+    Settled after 1 tick: ann, bo.
+    ann#3 merge ann/ada bo/granny
+    ann's tree, from 8 edits:
+      Granny (ann/ada = bo/granny)
+        born: about 1900
+        home: Leeds
+        Disputed name: 'Ada Louise Reed' or Granny
+        Disputed born: '3 May 1901' or 'about 1900'
+        child: May (bo/may)
+      May (bo/may)
+        parent: Granny (ann/ada = bo/granny)
+    ann's disputes:
+      name of Granny (ann/ada = bo/granny)
+        ann#1 add ann/ada 'Ada Louise Reed'
+        bo#1 add bo/granny Granny
+      born of Granny (ann/ada = bo/granny)
+        ann#2 set ann/ada born '3 May 1901'
+        bo#2 set bo/granny born 'about 1900'
+    ann#4 choose bo/granny born 'about 1900'
+    ann#5 choose ann/ada name 'Ada Louise Reed'
+    Settled after 1 tick: ann, bo.
+    bo's tree, from 10 edits:
+      Ada Louise Reed (ann/ada = bo/granny)
+        born: about 1900
+        home: Leeds
+        child: May (bo/may)
+      May (bo/may)
+        parent: Ada Louise Reed (ann/ada = bo/granny)
+    bo#6 separate bo/granny ann/ada, withdrawing ann#3
+    bo's tree, from 11 edits:
+      Ada Louise Reed (ann/ada)
+        born: 3 May 1901
+      Granny (bo/granny)
+        born: about 1900
+        home: Leeds
+        child: May (bo/may)
+      May (bo/may)
+        parent: Granny (bo/granny)
+    bo#7 merge bo/granny ann/ada
+    bo's disputes:
+      None.
+
+    """
+  with_tool(() => {
+    expect run_command("run", input: input) == CommandResult { stdout }
+  })
+}
+
+test "an erasure can be disputed, and chosen" with scenarios {
+  input = """
+    relatives ann bo
+    ann: add tom Tom
+    ann: set tom died 1950
+    ann: set tom home York
+    settle
+    ann: set tom died 1951
+    bo: set ann/tom died ""
+    bo: set ann/tom home ""
+    settle
+    ann: show
+    ann: disputes tom
+    ann: choose tom died ""
+    ann: show
+    """
+  stdout = """
+    ann#1 add ann/tom Tom
+    ann#2 set ann/tom died 1950
+    ann#3 set ann/tom home York
+    Settled after 1 tick: ann, bo.
+    ann#4 set ann/tom died 1951
+    bo#1 set ann/tom died ''
+    bo#2 set ann/tom home ''
+    Settled after 1 tick: ann, bo.
+    ann's tree, from 6 edits:
+      Tom (ann/tom)
+        Disputed died: 1951 or ''
+    ann's disputes:
+      died of Tom (ann/tom)
+        ann#4 set ann/tom died 1951
+        bo#1 set ann/tom died ''
+    ann#5 choose ann/tom died ''
+    ann's tree, from 7 edits:
+      Tom (ann/tom)
+
+    """
+  with_tool(() => {
+    expect run_command("run", input: input) == CommandResult { stdout }
+  })
+}
+
+test "a choice is refused for the first reason that applies, or takes the latest entry"
+    with scenarios {
+  input = """
+    relatives ann
+    ann: add a Tom
+    ann: add b Tom
+    ann: add c Thomas
+    ann: add may May
+    ann: merge a b
+    ann: disputes
+    ann: merge b c
+    ann: disputes b
+    ann: disputes may
+    ann: disputes zed
+    ann: choose zed name Tom
+    ann: choose may name May
+    ann: choose c born 1901
+    ann: choose c name tom
+    ann: choose c name Tom
+    ann: choose c name Thomas
+    ann: crash
+    ann: disputes
+    ann: choose a name Tom
+    """
+  stdout = """
+    ann#1 add ann/a Tom
+    ann#2 add ann/b Tom
+    ann#3 add ann/c Thomas
+    ann#4 add ann/may May
+    ann#5 merge ann/a ann/b
+    ann's disputes:
+      None.
+    ann#6 merge ann/b ann/c
+    ann's disputes:
+      name of Thomas (ann/a = ann/b = ann/c)
+        ann#1 add ann/a Tom
+        ann#2 add ann/b Tom
+        ann#3 add ann/c Thomas
+    ann's disputes:
+      None.
+    ann's copy refuses:
+      This copy has no entry ann/zed.
+    ann's copy refuses:
+      This copy has no entry ann/zed.
+    ann's copy refuses:
+      ann/may has no dispute over name.
+    ann's copy refuses:
+      ann/c has no dispute over born.
+    ann's copy refuses:
+      That isn't one of the disputed values.
+    ann#7 choose ann/b name Tom
+    ann's copy refuses:
+      ann/c has no dispute over name.
+    ann's copy is down.
+    ann's copy is down.
+
+    """
+  with_tool(() => {
+    expect run_command("run", input: input) == CommandResult { stdout }
+  })
+}

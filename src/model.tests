@@ -406,7 +406,9 @@ test "the generated undos bring edits back, push them aside, or do neither" {
 fn any_quarrel(edit rng: random.Rng) -> Request {
   if rng.below(2) == 0 { return any_request(edit rng) }
   entry = pick(edit rng, all_entries)
-  :set(entry, pick(edit rng, ["name", "born", "born"]), pick(edit rng, ["", "1", "2"]))
+  field = pick(edit rng, ["name", "born", "born"])
+  text = pick(edit rng, ["", "1", "2"])
+  if rng.below(4) == 0 { :choose(entry, field, text) } else { :set(entry, field, text) }
 }
 
 data Given { id: EditId, entry: Text, field: Text, text: Text }
@@ -495,4 +497,42 @@ test "every copy has the model's disputes, whichever edits it's missing" (seed: 
 
     expect log.count(line => line.contains(" disputed by ")) == disputed_count
   }
+}
+
+test "a choice is a set on the latest entry that has that open value, or is refused" (seed: Int) {
+  tangled = tangle(seed, any_quarrel)
+  replacements = tangled.replacements()
+  history = tangled.histories[seed.floor_mod(4)]
+  model = model_of(history.edits)
+  pairs = pairs_from(model.entries, model.in_effect)
+  for entry in model.entries {
+    found = Map.of_pairs(model.disputes(pairs, replacements, entry))
+    for field in ["name", "born"] {
+      for text in ["", "1", "2", "x"] {
+        request = Request.choose(entry, field, text)
+        if not found.has(field) {
+          expect edit_for(history, "dee", request) fails Refusal.not_disputed(entry, field)
+        } else if found[field].last_where(given => given.text == text) is some(given) {
+          as_set = edit_for(history, "dee", :set(given.entry, field, text))
+          expect edit_for(history, "dee", request) == Edit { ..as_set, is_choice: true }
+          expect not asking(history, request).disputes_over(entry, field)
+        } else {
+          expect edit_for(history, "dee", request) fails Refusal.not_a_disputed_value
+        }
+      }
+    }
+  }
+}
+
+fn History.disputes_over(self, entry: Str, field: Str) -> Bool {
+  shown = Tree.of(self)
+  disputes.of_people(self, shown)[shown.person_of[entry]].any(dispute => dispute.field == field)
+}
+
+test "the generated quarrels have choices, and sets that were made with a value missing" {
+  made =
+    List.filled_by(30, seed => tangle(seed, any_quarrel)).flat_map(each => each.histories[3].edits)
+  expect made.any(item => item.is_choice)
+  expect made.any(item => item.replaces.entries.size > 1)
+  expect made.any(item => not item.replaces.others.is_empty())
 }

@@ -1,7 +1,7 @@
 // Puts a tree, a history, a new edit and a refusal into words. Each result is a list of lines.
 import shlex
 import ./disputes
-import ./edits { Change, Edit, EditId, Entry, name_field }
+import ./edits { Edit, EditId, Entry, name_field }
 import ./history { History }
 import ./requests { Refusal }
 import ./tree { Fact, Person, Tree }
@@ -146,12 +146,13 @@ pub fn confirmation_lines(history: History, made: Edit) -> List<Text> {
   }))
 }
 
-pub fn edit_text(item: Edit) -> Text { "{item.id} {change_text(item.change)}" }
+pub fn edit_text(item: Edit) -> Text { "{item.id} {change_text(item)}" }
 
-fn change_text(change: Change) -> Text {
-  match change {
+fn change_text(item: Edit) -> Text {
+  match item.change {
     :add(entry, name) => shlex.join(["add", entry, name])
-    :set(entry, field, value) => shlex.join(["set", entry, field, value])
+    :set(entry, field, value) =>
+      shlex.join([if item.is_choice { "choose" } else { "set" }, entry, field, value])
     :link(parent, child) => shlex.join(["link", parent, child])
     :merge(first, second) => shlex.join(["merge", first, second])
     :unlink(parent, child, links) => shlex.join(["unlink", parent, child]) + withdrawing(links)
@@ -172,6 +173,8 @@ pub fn refusal_lines(history: History, refusal: Refusal) -> List<Text> {
     :same_entry(entry) => ["That names {entry} twice."]
     :unnamed_detail => ["A detail needs a name."]
     :detail_like_link(field) => ["A detail can't be called {field}. Use link."]
+    :not_disputed(entry, field) => ["{entry} has no dispute over {field}."]
+    :not_a_disputed_value => ["That isn't one of the disputed values."]
     :not_linked(parent, child) => ["{parent} isn't linked as a parent of {child}."]
     :not_merged(first, second) => ["{first} and {second} aren't merged."]
     :would_loop(ring) => loop_lines(entry_labels(history), ring)

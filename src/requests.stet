@@ -2,6 +2,7 @@
 part proofs/requests
 
 import graph { UnionFind }
+import ./disputes
 import ./edits { Change, Edit, EditId, Entry, Relative, ranks_before }
 import ./history { History, standing_in, stands }
 import ./meaning { are_joined, has_unique_ids, is_added, parts, without }
@@ -10,10 +11,11 @@ import ./tree { Fact, Tree }
 import ./values
 
 // An entry in a request stands for the whole person that it's part of, but the edit stays with that
-// entry after a separation.
+// entry after a separation. A choice stays with the entry that gave its value.
 pub type Request =
   | add(tag: Text, name: Text)
   | set(entry: Entry, field: Text, value: Text)
+  | choose(entry: Entry, field: Text, value: Text)
   | link(parent: Entry, child: Entry)
   | unlink(parent: Entry, child: Entry)
   | merge(first: Entry, second: Entry)
@@ -25,6 +27,8 @@ pub type Refusal =
   | same_entry(Entry)
   | unnamed_detail
   | detail_like_link(field: Text)
+  | not_disputed(entry: Entry, field: Text)
+  | not_a_disputed_value
   | not_linked(parent: Entry, child: Entry)
   | not_merged(first: Entry, second: Entry)
   | would_loop(ring: List<Fact>)
@@ -36,6 +40,8 @@ pub spec fn is_answer(held: [Edit], request: Request, change: Change) -> Bool {
   match request {
     :add(_, name) => change is :add(entry, given) and given == name and not is_added(held, entry)
     :set(entry, field, value) => change == :set(entry, field, value)
+    :choose(_, field, value) =>
+      change is :set(_, which, given) and which == field and given == value
     :link(parent, child) => change == :link(parent, child)
     :unlink(parent, child) =>
       change is :unlink(a, b, links) and a == parent and b == child and links.size > 0
@@ -99,6 +105,7 @@ pub fn edit_for(history: History, author: Relative, request: Request) -> Edit {
   }
 
   var made = history.next_edit(author, change_for(history, author, request))
+  made.is_choice = request is :choose(_, _, _)
   if made.change is :set(entry, field, _) { made.replaces = values.seen(history, entry, field) }
   if may_close_loop(history, made) {
     var trial = history
@@ -215,6 +222,13 @@ fn change_for(history: History, author: Relative, request: Request) -> Change {
       check_known(history, [entry])
       check_field(field)
       :set(entry, field, value)
+    }
+    :choose(entry, field, value) => {
+      check_known(history, [entry])
+      open = disputes.disputed(values.of_person(history, entry, field))
+      if open.is_empty() { fail Refusal.not_disputed(entry, field) }
+      chosen = open.last_where(each => each.text == value) else fail Refusal.not_a_disputed_value
+      :set(chosen.entry, field, value)
     }
     :link(parent, child) => {
       check_known(history, [parent, child])

@@ -12,6 +12,7 @@ test "an entry is named after the relative who adds it, once" {
 test "a request can only name entries that this copy has" {
   request: Request = each(
     Request.set("x", "born", "1901"),
+    :choose("x", "name", "A"),
     :link("x", "a"),
     :link("a", "x"),
     :unlink("a", "x"),

@@ -51,6 +51,7 @@ pub fn parse(line: Str) -> Command? {
 table Usage | operands: Str {
   add       | " TAG NAME"
   set       | " ENTRY FIELD VALUE"
+  choose    | " ENTRY FIELD VALUE"
   link      | " PARENT CHILD"
   unlink    | " PARENT CHILD"
   merge     | " ENTRY ENTRY"
@@ -68,6 +69,7 @@ fn parse_action(relative: Str, words: [Text]) -> Action {
   match words {
     ["add", tag, name] => :ask(:add(parse_name(tag), name))
     ["set", entry, field, value] => :ask(:set(resolve(relative, entry), field, value))
+    ["choose", entry, field, value] => :ask(:choose(resolve(relative, entry), field, value))
     ["link", parent, child] => :ask(:link(resolve(relative, parent), resolve(relative, child)))
     ["unlink", parent, child] => :ask(:unlink(resolve(relative, parent), resolve(relative, child)))
     ["merge", a, b] => :ask(:merge(resolve(relative, a), resolve(relative, b)))
