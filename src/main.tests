@@ -729,3 +729,143 @@ test "a choice is refused for the first reason that applies, or takes the latest
     expect run_command("run", input: input) == CommandResult { stdout }
   })
 }
+
+test "two relatives who choose differently while apart have a new dispute" with scenarios {
+  input = """
+    relatives ann bo cy
+    ann: add tom Tom
+    settle
+    ann: set tom born 1901
+    bo: set ann/tom born 1902
+    settle
+    ann: choose tom born 1902
+    bo: choose ann/tom born 1901
+    settle
+    cy: crash
+    cy: restart
+    cy: disputes
+    ann: choose tom born 1902
+    cy: choose ann/tom born 1902
+    settle
+    bo: show
+    """
+  stdout = """
+    ann#1 add ann/tom Tom
+    Settled after 1 tick: ann, bo, cy.
+    ann#2 set ann/tom born 1901
+    bo#1 set ann/tom born 1902
+    Settled after 1 tick: ann, bo, cy.
+    ann#3 choose ann/tom born 1902
+    bo#2 choose ann/tom born 1901
+    Settled after 1 tick: ann, bo, cy.
+    cy's disputes:
+      born of Tom (ann/tom)
+        ann#3 choose ann/tom born 1902
+        bo#2 choose ann/tom born 1901
+    ann#4 choose ann/tom born 1902
+    cy#1 choose ann/tom born 1902
+    Settled after 1 tick: ann, bo, cy.
+    bo's tree, from 7 edits:
+      Tom (ann/tom)
+        born: 1902
+
+    """
+  with_tool(() => {
+    expect run_command("run", input: input) == CommandResult { stdout }
+  })
+}
+
+test "a separation brings back a dispute that another entry's value had settled" with scenarios {
+  input = """
+    relatives ann bo
+    ann: add a Tom
+    ann: add b Tom
+    ann: set b born 1900
+    settle
+    ann: set a born 1901
+    bo: set ann/a born 1902
+    settle
+    ann: merge a b
+    ann: show
+    ann: choose a born 1900
+    ann: show
+    ann: separate a b
+    ann: show
+    """
+  stdout = """
+    ann#1 add ann/a Tom
+    ann#2 add ann/b Tom
+    ann#3 set ann/b born 1900
+    Settled after 1 tick: ann, bo.
+    ann#4 set ann/a born 1901
+    bo#1 set ann/a born 1902
+    Settled after 1 tick: ann, bo.
+    ann#5 merge ann/a ann/b
+    ann's tree, from 6 edits:
+      Tom (ann/a = ann/b)
+        born: 1902
+        Disputed born: 1900 or 1901 or 1902
+    ann#6 choose ann/b born 1900
+    ann's tree, from 7 edits:
+      Tom (ann/a = ann/b)
+        born: 1900
+    ann#7 separate ann/a ann/b, withdrawing ann#5
+    ann's tree, from 8 edits:
+      Tom (ann/a)
+        born: 1902
+        Disputed born: 1901 or 1902
+      Tom (ann/b)
+        born: 1900
+
+    """
+  with_tool(() => {
+    expect run_command("run", input: input) == CommandResult { stdout }
+  })
+}
+
+test "a choice doesn't replace a value that its author hadn't seen" with scenarios {
+  input = """
+    relatives ann bo
+    ann: add a Tom
+    ann: add b Tom
+    ann: set a born 1901
+    ann: set b born 1902
+    settle
+    ann: merge a b
+    ann: choose b born 1901
+    bo: set ann/b born 1903
+    settle
+    bo: disputes
+    bo: choose ann/a born 1902
+    bo: log
+    """
+  stdout = """
+    ann#1 add ann/a Tom
+    ann#2 add ann/b Tom
+    ann#3 set ann/a born 1901
+    ann#4 set ann/b born 1902
+    Settled after 1 tick: ann, bo.
+    ann#5 merge ann/a ann/b
+    ann#6 choose ann/a born 1901
+    bo#1 set ann/b born 1903
+    Settled after 1 tick: ann, bo.
+    bo's disputes:
+      born of Tom (ann/a = ann/b)
+        bo#1 set ann/b born 1903
+        ann#6 choose ann/a born 1901
+    bo's copy refuses:
+      That isn't one of the disputed values.
+    bo's log:
+      ann#1 add ann/a Tom [name replaced by ann#2]
+      ann#2 add ann/b Tom
+      ann#3 set ann/a born 1901 [born replaced by ann#6]
+      ann#4 set ann/b born 1902 [born replaced by ann#6]
+      ann#5 merge ann/a ann/b
+      bo#1 set ann/b born 1903 [born disputed by ann#6]
+      ann#6 choose ann/a born 1901
+
+    """
+  with_tool(() => {
+    expect run_command("run", input: input) == CommandResult { stdout }
+  })
+}
