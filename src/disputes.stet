@@ -44,7 +44,7 @@ pub fn disputed(given: [Value]) -> List<Value> {
   var open = List<Value>()
   for at, value in given {
     // A set ranks after all that its author had.
-    if not given[at + 1..].any(later => later.source.replaces.has(value.entry, value.source.id)) {
+    if not given[at + 1..].any(later => later.source.has_seen(value.entry, value.source.id)) {
       open.push(value)
     }
   }

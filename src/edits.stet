@@ -75,11 +75,16 @@ pub data Edit {
   id: EditId,
   time: Int,  // A Lamport clock: it's above the time of every edit that the author held.
   change: Change,
-  replaces: Seen = Seen {},  // Only a set replaces anything.
-  is_choice: Bool = false,   // A `choose` makes a set, which differs only in how it's printed.
+  replaces: Frozen<Seen>? = none,  // Only a set replaces anything.
+  is_choice: Bool = false,  // A `choose` makes a set, which differs only in how it's printed.
 }
 
 pub Edit is Bytes
+
+// Whether this edit replaces the value that another gave to an entry, for the same detail.
+pub fn Edit.has_seen(self, entry: Str, id: EditId) -> Bool {
+  @replaces is some(seen) and seen.has(entry, id)
+}
 
 // Orders all edits in the same way on every copy, with no need for real clocks.
 pub fn ranks_before(a: Edit, b: Edit) -> Bool {

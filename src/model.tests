@@ -448,7 +448,7 @@ test "a set replaces the values that its author had for that person, and no othe
   all_edits = tangled.histories[3].edits
   for item in all_edits {
     for given in all_edits.filter_map(other => given_by(other)) {
-      expect (given_by(item)?.field == given.field and item.replaces.has(given.entry, given.id))
+      expect (given_by(item)?.field == given.field and item.has_seen(given.entry, given.id))
         == replacements.has((item.id, given.id))
     }
   }
@@ -533,6 +533,8 @@ test "the generated quarrels have choices, and sets that were made with a value 
   made =
     List.filled_by(30, seed => tangle(seed, any_quarrel)).flat_map(each => each.histories[3].edits)
   expect made.any(item => item.is_choice)
-  expect made.any(item => item.replaces.entries.size > 1)
-  expect made.any(item => not item.replaces.others.is_empty())
+  expect made.any(item => item.replaces is some(seen) and seen.entries.size > 1)
+  expect made.any(
+    item => item.replaces is some(seen) and not seen.others.is_empty() and not seen.up_to.is_empty()
+  )
 }

@@ -8,7 +8,7 @@ import ./history { History, standing_in, stands }
 import ./meaning { are_joined, has_unique_ids, is_added, parts, without }
 import ./shortcut { may_close_loop }
 import ./tree { Fact, Tree }
-import ./values
+import ./values { Value }
 
 // An entry in a request stands for the whole person that it's part of, but the edit stays with that
 // entry after a separation. A choice stays with the entry that gave its value.
@@ -104,9 +104,14 @@ pub fn edit_for(history: History, author: Relative, request: Request) -> Edit {
     succeeds == (is_added(history.edits, entry) and field is not "" | "parent" | "child")
   }
 
-  var made = history.next_edit(author, change_for(history, author, request))
+  had = match request {
+    :set(entry, field, _) | :choose(entry, field, _) => values.of_person(history, entry, field)
+    else => []
+  }
+
+  var made = history.next_edit(author, change_for(history, author, request, had))
   made.is_choice = request is :choose(_, _, _)
-  if made.change is :set(entry, field, _) { made.replaces = values.seen(history, entry, field) }
+  made.replaces = values.seen(history, had)
   if may_close_loop(history, made) {
     var trial = history
     trial.add(made)
@@ -206,7 +211,8 @@ pub proof fn separate_undoes_merges(
   tree.separation_undoes_merges(separated, never_merged, made)
 }
 
-fn change_for(history: History, author: Relative, request: Request) -> Change {
+// `had` has the values of the detail that the request names, if it names one.
+fn change_for(history: History, author: Relative, request: Request, had: [Value]) -> Change {
   claim if succeeds { is_answer(history.edits, request, result) }
   claim if request is :separate(first, second) and can_separate(history.edits, first, second) {
     succeeds
@@ -225,7 +231,7 @@ fn change_for(history: History, author: Relative, request: Request) -> Change {
     }
     :choose(entry, field, value) => {
       check_known(history, [entry])
-      open = disputes.disputed(values.of_person(history, entry, field))
+      open = disputes.disputed(had)
       if open.is_empty() { fail Refusal.not_disputed(entry, field) }
       chosen = open.last_where(each => each.text == value) else fail Refusal.not_a_disputed_value
       :set(chosen.entry, field, value)

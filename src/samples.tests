@@ -1,7 +1,6 @@
 // Helpers for writing a history by hand.
 import ./edits { Change, Edit, EditId }
 import ./history { History }
-import ./tree { Tree }
 import ./values
 
 pub fn id(author: Str, serial: Int) -> EditId { EditId { author, serial } }
@@ -17,8 +16,8 @@ pub fn after(before: History, author: Str, changes: [Change]) -> History {
   var history = before
   for change in changes {
     var made = history.next_edit(author, change)
-    if change is :set(entry, field, _) and Tree.of(history).person_of.has(entry) {
-      made.replaces = values.seen(history, entry, field)
+    if change is :set(entry, field, _) {
+      made.replaces = values.seen(history, values.of_person(history, entry, field))
     }
 
     history.add(made)

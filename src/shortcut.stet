@@ -1,7 +1,8 @@
 // A quick way to tell that a new link or merge is harmless. Working out the tree to see would take
-// a search for every earlier link and merge, and this takes just one, or two for a merge.
+// a search for every earlier link and merge, and this takes just one, or two for a merge. In the
+// same way, it can usually tell which entries are one person.
 import graph
-import ./edits { Change, Edit, Entry }
+import ./edits { Change, Edit, Entry, ranks_before }
 import ./history { History, standing_in }
 import ./meaning { is_real_loop }
 import ./tree { Fact }
@@ -16,9 +17,37 @@ pub fn may_close_loop(history: History, made: Edit) -> Bool {
   }
 
   (:link(a, b) | :merge(a, b)) = made.change else return false
-  steps = steps_of(history)
+  steps = steps_of(history, _ => true)
   proof loops_are_ways(steps, made, standing_in(history.edits))
   leads(steps, b, a) or made.change is :merge(_, _) and leads(steps, a, b)
+}
+
+// The entry, and those that merges join it to, counting any that are set aside or waiting.
+pub fn merge_group(history: History, entry: Entry) -> Set<Entry> {
+  steps = steps_of(history, item => item.change is :merge(_, _))
+  graph.reachable([entry], here => next_entries(steps, here))
+}
+
+// Whether all of a merge group's merges are sure to be in effect. `false` may be a false alarm.
+pub fn is_one_person(history: History, group: Set<Entry>) -> Bool {
+  withdrawals = history.withdrawals()
+  own = history.edits.filter(item => {
+    item.change is :add(a, _) | :link(a, _) | :merge(a, _)
+      and group.has(a)
+      and not withdrawals.has(item.id)
+  })
+
+  // A merge waits for an entry that hasn't arrived.
+  added =
+    Set.of(own.filter_map(item => if item.change is :add(entry, _) { Text(entry) } else { none }))
+  if not added.has_all(group) { return false }
+
+  // A loop would leave the group for a child, and come back by edits that rank before some merge.
+  last = own.last_where(item => item.change is :merge(_, _)) else return true
+  children = own.filter_map(item => if item.change is :link(_, child) { Text(child) } else { none })
+  if children.is_empty() { return true }
+  steps = steps_of(history, item => ranks_before(item, last))
+  not graph.reachable(children, here => next_entries(steps, here)).has_any(group)
 }
 
 spec fn has_step(steps: Steps, from: Entry, to: Entry) -> Bool {
@@ -33,17 +62,21 @@ spec fn has_steps(steps: Steps, item: Edit) -> Bool {
   }
 }
 
-fn steps_of(history: History) -> Steps {
-  claim every item in standing_in(history.edits) { has_steps(result, item) }
+fn steps_of(history: History, is_counted: fn(Edit) -> Bool) -> Steps {
+  claim every item in standing_in(history.edits) {
+    if is_counted(item) { has_steps(result, item) }
+  }
 
   withdrawals = history.withdrawals()
   var steps = Steps()
   for at, item in history.edits {
     invariant every done in history.edits[..at] {
-      withdrawals.has(done.id) or has_steps(steps, done)
+      withdrawals.has(done.id) or not is_counted(done) or has_steps(steps, done)
     }
 
-    if item.change is :link(a, b) | :merge(a, b) and not withdrawals.has(item.id) {
+    if item.change is :link(a, b) | :merge(a, b)
+        and is_counted(item)
+        and not withdrawals.has(item.id) {
       steps.get_or_insert(a, []).push(b)
       if item.change is :merge(_, _) { steps.get_or_insert(b, []).push(a) }
     }

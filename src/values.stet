@@ -1,6 +1,7 @@
 // The values that one person has been given for one detail, and what a new set records of them.
 import ./edits { Edit, EditId, Entry, Seen, Serial }
 import ./history { History }
+import ./shortcut
 import ./sync
 import ./tree { Tree }
 
@@ -8,12 +9,19 @@ import ./tree { Tree }
 pub data Value { source: read Edit, entry: Str, text: Str }
 
 // Every value of the detail for the person that the entry belongs to, in order of rank, even those
-// that have been replaced. The copy has to have the entry.
+// that have been replaced. The result means nothing if the copy lacks the entry.
 pub fn of_person(history: History, entry: Entry, field: Str) -> List<Value> {
   if not is_ever_merged(history, entry) { return given_to(history, field, other => other == entry) }
 
+  // Working out the tree is slow, so it's only done if a merge that's in doubt could matter.
+  group = shortcut.merge_group(history, entry)
+  found = given_to(history, field, other => group.has(other))
+  if found.all(value => value.entry == entry) or shortcut.is_one_person(history, group) {
+    return found
+  }
+
   person_of = Tree.of(history).person_of
-  given_to(history, field, other => person_of.get(other) == person_of[entry])
+  given_to(history, field, other => person_of.get(other) == person_of.get(entry))
 }
 
 fn is_ever_merged(history: History, entry: Str) -> Bool {
@@ -23,7 +31,7 @@ fn is_ever_merged(history: History, entry: Str) -> Bool {
 fn given_to(history: History, field: Str, is_member: fn(Str) -> Bool) -> List<Value> {
   var found = List<Value>()
   for item in history.edits {
-    if item.change.assignment() is some(given) and given.field == field and is_member(given.entry) {
+    if item.change.assignment() is some(given) and is_member(given.entry) and given.field == field {
       found.push(Value { source: item, entry: given.entry, text: given.value })
     }
   }
@@ -31,12 +39,14 @@ fn given_to(history: History, field: Str, is_member: fn(Str) -> Bool) -> List<Va
   found
 }
 
-// What a set of this detail replaces, if it's made on this copy now.
-pub fn seen(history: History, entry: Entry, field: Str) -> Seen {
-  had = of_person(history, entry, field)
-  if had.is_empty() { return Seen {} }
+// A summary takes a slow look at every edit, so this many values are just listed.
+const few_values = 3
 
-  summary = sync.summarize(history)
+// What a set records, if it's made on this copy and replaces these values.
+pub fn seen(history: History, had: [Value]) -> Frozen<Seen>? {
+  if had.is_empty() { return none }
+
+  summary = if had.size > few_values { sync.summarize(history) } else { sync.Summary() }
   var record = Seen {
     entries: Set.of(had.map(value => value.entry)).map(each => Text(each)),
     up_to: summary.filter_map((author, count) => EditId { author, serial: try Serial.of(count) }),
@@ -44,8 +54,8 @@ pub fn seen(history: History, entry: Entry, field: Str) -> Seen {
 
   for value in had {
     id = value.source.id
-    if id.serial > summary[id.author] { record.others.push(id) }
+    if id.serial > (summary.get(id.author) else 0) { record.others.push(id) }
   }
 
-  record
+  Frozen.of(record)
 }

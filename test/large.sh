@@ -35,5 +35,13 @@ awk 'BEGIN {
 test "$(grep 'Set aside' out)" = '  Set aside: ann#1999 link ann/p998 ann/p999'
 test "$(grep -c ', by ' out)" = 1000
 
+# One detail is corrected 5,000 times, and only a value that was set apart is still disputed.
+{
+  printf '%s\n' "relatives ann bo" "ann: add tom Tom" "settle" "bo: set ann/tom born 0"
+  seq 1 5000 | sed 's/^/ann: set tom born /'
+  printf '%s\n' "settle" "bo: restart" "bo: show"
+} | "$PROGRAM" run > out
+test "$(grep Disputed out)" = '    Disputed born: 0 or 5000'
+
 "$PROGRAM" check --runs 1 --steps 3000 --relatives 6
 "$PROGRAM" check --runs 300
