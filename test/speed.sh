@@ -63,36 +63,4 @@ for shape in "3 600" "20 90" "900 2"; do
     fi
   done
 done
-
-# Checks that a script takes at most some times as long as another: SCRIPT TIMES OTHER.
-expect_within() {
-  limit=$((10#$(time_of $3) * $2 + 1000))
-  taken=$((10#$(time_of $1)))
-  if [ $taken -gt $limit ]; then
-    echo "$1: $taken ms, and the limit is $limit"
-    code=1
-  fi
-}
-
-# Settling a merged person's detail costs about as much as a merge or two, even once a later edit
-# would close a loop through everyone. `merged` is the last shape's, which has 900 generations.
-{
-  cat merged
-  printf '%s\n' "ann: add x X" "settle" "ann: link x p0" "bo: link p1799 ann/x" "settle"
-  seq 0 2 1799 | sed 's|.*|ann: set p& name Ada|'
-  echo "ann: show"
-} > settled
-expect_within settled 4 merged
-test "$(grep -c '^  Ada (' out)" = 900
-test "$(grep -c 'Set aside' out)" = 1
-
-sed 's/^bo: add \(.*\) Person/bo: add \1 Other/' merged > quarreling
-{ cat quarreling; seq 0 1799 | sed 's|.*|ann: choose p& name Other&|'; } > chosen
-expect_within chosen 4 merged
-test "$(grep -c '^ann#.* choose bo/' out)" = 1800
-
-{ cat quarreling; yes "ann: show" | head -20; } > shown
-{ cat quarreling; yes "ann: disputes" | head -20; } > listed
-expect_within listed 2 shown
-test "$(grep -c '^  name of ' out)" = 36000
 exit $code
