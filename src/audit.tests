@@ -60,8 +60,8 @@ test "a story fails if a copy sets a harmless link aside"
 
 test "a story fails if a copy ignores a separation"
     with Copies = FaultyCopies { fault: :ignores_separations } {
-  // That merge was set aside, and then withdrawn by ann#14.
-  expect complaint() == "bo's tree sets ann#11 aside without a real loop"
+  // It still shows a merge that was in effect until it was withdrawn.
+  expect complaint() == "bo's tree doesn't show the people that its edits give"
 }
 
 test "the audit notices a separation that withdraws too little" {

@@ -1,10 +1,13 @@
 // Makes up scripts in which relatives edit the same few people while everything goes wrong.
 import random
+import shlex
+import ./disputes
 import ./edits { Entry, Relative }
 import ./history { History }
 import ./script
 import ./session { Session }
 import ./simulator { Simulator }
+import ./values
 
 pub type RelativeCount = u32 where it >= 1
 
@@ -101,8 +104,21 @@ fn any_request(edit rng: random.Rng, held: History, step: Size) -> Text {
   pair = rng.sample(entries.last_items(busy_entries), 2)
   match rng.below(100) {
     0..=19 if not undos.is_empty() => pick(edit rng, undos.last_items(busy_entries))
+    20..=27 if any_choice(edit rng, held, pair[0]) is some(choice) => choice
     0..=34 => "set {pair[0]} {pick(edit rng, ["born", "died"])} {rng.between(1850, 1950)}"
     35..=79 => "link {pair[0]} {pair[1]}"
     else => "merge {pair[0]} {pair[1]}"
   }
+}
+
+// Settles one of the person's disputes, if they have any.
+fn any_choice(edit rng: random.Rng, held: History, entry: Entry) -> Text? {
+  var choices = List<Text>()
+  for field in ["name", "born", "died"] {
+    for value in disputes.disputed(values.of_person(held, entry, field)) {
+      choices.push(shlex.join(["choose", entry, field, value.text]))
+    }
+  }
+
+  if choices.is_empty() { none } else { pick(edit rng, choices) }
 }

@@ -7,7 +7,8 @@ fn lines_of(plot: Plot) -> List<Text> {
 test "a story has every kind of edit and every fault" {
   story = lines_of(Plot { seed: 1, relatives: 3, steps: 400 }).join("\n")
   for word in [
-    "add", "set", "link", "unlink", "merge", "separate", "offline", "crash\n", "crash saving",
+    "add", "set", "choose", "link", "unlink", "merge", "separate", "offline", "crash\n",
+    "crash saving",
   ] {
     expect story.contains(": {word}")
   }
