@@ -1,4 +1,5 @@
 // Watches the copies from outside as a story runs, and fails with a Violation if a rule is broken.
+import ./disputes { Dispute }
 import ./edits { Edit, EditId, Relative }
 import ./history { History }
 import ./inspection
@@ -21,6 +22,7 @@ pub data Tally {
 pub port Copies {
   history(name: Str, held: History) -> History
   tree(name: Str, held: History) -> Tree
+  disputes(name: Str, held: History, shown: Tree) -> List<List<Dispute>>
 }
 
 type RealCopies {}
@@ -28,16 +30,21 @@ type RealCopies {}
 RealCopies is Copies {
   fn history(self, _name: Str, held: History) -> History { held }
   fn tree(self, _name: Str, held: History) -> Tree { Tree.of(held) }
+
+  fn disputes(self, _name: Str, held: History, shown: Tree) -> List<List<Dispute>> {
+    disputes.of_people(held, shown)
+  }
 }
 
 default Copies = RealCopies {}
 
 // What a copy showed when it was last seen running.
-type View { held: Set<EditId>, shown: Tree }
+type View { held: Set<EditId>, shown: Tree, disputed: List<List<Dispute>> }
 
 type Audit {
   line_number: Int = 0,
   every_edit: Map<EditId, Edit> = Map(),
+  replaced_by: Map<EditId, List<EditId>> = Map(),  // What sets replace, whatever they record.
   views: Map<Relative, View> = Map(),
 }
 
@@ -92,15 +99,30 @@ fn Audit.observe(edit self, name: Relative, history: History) {
     if item.change is :separate(a, b, _) and shown.person(a)?.entries == shown.person(b)?.entries {
       fail @violation("{item.id} leaves {a} and {b} merged")
     }
+
+    if item.change is :set(_, _, _) {
+      for id in inspection.values_before(history.edits, shown.people, item.id) {
+        @replaced_by.get_or_insert(id, []).push(item.id)
+      }
+    }
+  }
+
+  disputed = Copies.disputes(name, history, shown)
+  inspection.check_values(history.edits, shown.people, disputed, @replaced_by) catch flaw {
+    fail @violation("{name}'s tree {flaw.message}")
   }
 
   for other, view in @views {
     if view.held == held and not look_alike(view.shown, shown) {
       fail @violation("{name} and {other} show different trees for the same edits")
     }
+
+    if view.held == held and view.disputed != disputed {
+      fail @violation("{name} and {other} show different disputes for the same edits")
+    }
   }
 
-  @views[name] = View { held, shown }
+  @views[name] = View { held, shown, disputed }
 }
 
 // A Tree has no `==`, since one of its fields is only for proofs.

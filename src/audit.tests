@@ -1,6 +1,6 @@
-import ./edits { Change }
+import ./edits { Change, Seen }
 import ./faults { FaultyCopies }
-import ./samples { after, four_people, id }
+import ./samples { after, combined, four_people, id }
 
 type FewRelatives = u32 where 1 <= it <= 5
 
@@ -77,4 +77,32 @@ test "the audit allows a merge that the author of a separation hadn't seen" {
   separated = after(four_people(), "ann", [:merge("a", "b"), :separate("a", "b", [id("ann", 1)])])
   audit.observe("ann", separated)
   expect audit.observe("ann", after(separated, "bo", [:merge("b", "a")])) succeeds
+}
+
+test "a story fails if a copy hides a disputed value"
+    with Copies = FaultyCopies { fault: :hides_disputes } {
+  expect complaint() == "bo's tree hides the value of bo#1, which nobody replaced"
+}
+
+test "a story fails if two copies list the same disputes differently"
+    with Copies = FaultyCopies { fault: :reverses_disputes } {
+  expect complaint() == "bo and ann show different disputes for the same edits"
+}
+
+test "the audit notices a set that replaces a value that its author didn't have for that person" {
+  var audit = Audit {}, by_bo = four_people()
+  entry: Text = each("a", "b")
+  by_ann = after(four_people(), "ann", [:set(entry, "born", "1901"), :merge("a", "b")])
+  audit.observe("ann", by_ann)
+
+  // Bo lacks the value if it's on a, and lacks the merge if it's on b.
+  if entry == "b" { by_bo.add(by_ann.edits[4]) }
+  var greedy = by_bo.next_edit("bo", :set("a", "born", "1902"))
+  greedy.replaces = Frozen.of(Seen { entries: [entry], others: [id("ann", 1)] })
+  by_bo.add(greedy)
+  audit.observe("bo", by_bo)
+  expect audit.observe("ann", combined(by_ann, by_bo)) fails Violation {
+    message: "ann's tree hides the value of ann#1, which nobody replaced",
+    ..,
+  }
 }

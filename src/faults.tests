@@ -1,5 +1,6 @@
 // Copies that break a rule, to show that `check` would notice.
 import ./audit { Copies }
+import ./disputes { Dispute }
 import ./edits { Edit }
 import ./history { History }
 import ./samples { history_of, id }
@@ -12,6 +13,8 @@ pub type Fault =
   | drops_links          // It shows no link, and sets none aside.
   | invents_loops        // It sets a link aside because of one that nobody made.
   | ignores_separations  // It still shows the merges that they withdraw.
+  | hides_disputes       // It shows only the latest value.
+  | reverses_disputes    // It lists the right values, newest first.
 
 pub shared type FaultyCopies { pub fault: Fault }
 
@@ -24,12 +27,25 @@ pub FaultyCopies is Copies {
   fn tree(self, name: Str, held: History) -> Tree {
     Tree.of(if name == "bo" { history_of(misread(held.edits, @fault)) } else { held })
   }
+
+  fn disputes(self, name: Str, held: History, shown: Tree) -> List<List<Dispute>> {
+    var found = disputes.of_people(held, shown)
+    if name != "bo" { return found }
+    for edit of_person in found {
+      if @fault == :hides_disputes { of_person.clear() }
+      for edit dispute in of_person {
+        if @fault == :reverses_disputes { dispute.open.reverse() }
+      }
+    }
+
+    found
+  }
 }
 
 // The edits that a faulty copy makes its tree from.
 fn misread(held: [Edit], fault: Fault) -> List<Edit> {
   match fault {
-    :deaf => copy held
+    :deaf | :hides_disputes | :reverses_disputes => copy held
     :drops_links => held.filter(item => item.change is not :link(_, _))
     :ignores_separations => held.filter(item => item.change is not :separate(_, _, _))
     :invents_loops => {

@@ -1,8 +1,9 @@
 // Checks one tree against the edits that it was made from, and fails with a Flaw if they disagree.
 // It calls none of the code that builds a tree, so that a slip there can't hide itself here.
 import graph { Graph, UnionFind }
+import ./disputes { Dispute }
 import ./edits { Edit, EditId, Entry }
-import ./tree { Fact, Person, SetAside }
+import ./tree { Detail, Fact, Person, SetAside }
 
 // This completes a sentence that begins "Ann's tree".
 pub data Flaw { message: Text }
@@ -116,4 +117,64 @@ fn check_people(in_effect: [Edit], numbers: Map<Entry, Size>, people: [Person]) 
 
 fn wrong(part: Str) -> Flaw {
   Flaw { message: "doesn't show the {part} that its edits give" }
+}
+
+data Given { id: EditId, person: Size, field: Text, value: Text }
+
+// What each add and set gives to a person, unless it's waiting for its entry.
+fn values_of(held: [Edit], people: [Person]) -> List<Given> {
+  var person_of = Map<Entry, Size>()
+  for at, person in people {
+    for entry in person.entries { person_of[entry] = at }
+  }
+
+  held.filter_map(item => match item.change {
+    :add(entry, value) => Given {
+      id: item.id,
+      person: try person_of.get(entry),
+      field: "name",
+      value,
+    }
+    :set(entry, field, value) => Given {
+      id: item.id,
+      person: try person_of.get(entry),
+      field,
+      value,
+    }
+    else => none
+  })
+}
+
+// The earlier values that a copy has for the same person and detail as this set.
+pub fn values_before(held: [Edit], people: [Person], set: EditId) -> List<EditId> {
+  all = values_of(held, people)
+  at = all.find_where(given => given.id == set) else return []
+  all[..at]
+    .filter(given => given.person == all[at].person and given.field == all[at].field)
+    .map(given => given.id)
+}
+
+// Each value has to be shown, listed in a dispute, or replaced by a set on the same person.
+// `replaced_by` has, for each value, the sets whose authors were seen to have it for that person.
+pub fn check_values(
+  held: [Edit],
+  people: [Person],
+  disputes: [List<Dispute>],
+  replaced_by: Map<EditId, List<EditId>>,
+) {
+  all = values_of(held, people)
+  owners = Map.of(all, given => (given.id, given.person))
+  for given in all {
+    is_shown = people[given.person].details.get(given.field)?.value == given.value
+    is_listed = disputes[given.person].any(dispute => {
+      dispute.field == given.field
+        and dispute.open.has(Detail { value: given.value, source: given.id })
+    })
+
+    is_replaced =
+      replaced_by.get(given.id) is some(sets) and sets.any(set => owners.get(set) == given.person)
+    if not (is_shown or is_listed or is_replaced) {
+      fail Flaw { message: "hides the value of {given.id}, which nobody replaced" }
+    }
+  }
 }

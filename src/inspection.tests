@@ -91,3 +91,13 @@ test "a person who's listed twice is a flaw" {
   people = Tree.of(four_people()).people
   expect check_tree(four_people().edits, people + [people[0]], []) fails wrong("people")
 }
+
+test "a value stays out of sight only while the set that replaced it is on the same person" {
+  held = after(four_people(), "ann", [:merge("b", "c"), :set("a", "name", "Ada")])
+  people = Tree.of(held).people
+  no_disputes = List.filled(people.size, List<Dispute>())
+  replaced_by = Map.of([1, 2], serial => (id("gran", serial), List.filled(1, id("ann", 2))))
+  expect check_values(held.edits, people, no_disputes, replaced_by) fails Flaw {
+    message: "hides the value of gran#2, which nobody replaced",
+  }
+}
