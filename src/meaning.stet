@@ -160,6 +160,11 @@ pub spec fn shows_links(in_effect: [Edit], people: [Person], person_of: Map<Entr
   }
 }
 
+// Whether the edit gives this text to this entry, as the value of this detail.
+pub spec fn gives(item: Edit, entry: Entry, field: Text, text: Text) -> Bool {
+  item.change == :set(entry, field, text) or field == "name" and item.change == :add(entry, text)
+}
+
 // The last value that these edits give to this field of any of these entries.
 pub spec fn last_given(items: [Edit], entries: [Entry], field: Text) -> Detail? {
   last = items.last() else return none

@@ -1,10 +1,12 @@
 // A quick way to tell that a new link or merge is harmless. Working out the tree to see would take
 // a search for every earlier link and merge, and this takes just one, or two for a merge. In the
 // same way, it can usually tell which entries are one person.
+part proofs/shortcut
+
 import graph
 import ./edits { Change, Edit, Entry, ranks_before }
 import ./history { History, standing_in }
-import ./meaning { is_real_loop }
+import ./meaning { are_joined, has_to_wait, is_added, is_real_loop, states }
 import ./tree { Fact }
 
 // For each entry, its children and the entries that it's merged with.
@@ -24,12 +26,37 @@ pub fn may_close_loop(history: History, made: Edit) -> Bool {
 
 // The entry, and those that merges join it to, counting any that are set aside or waiting.
 pub fn merge_group(history: History, entry: Entry) -> Set<Entry> {
+  claim result.has(entry) and cuts_no_merge(standing_in(history.edits), result)
+  claim every other in result { are_joined(standing_in(history.edits), entry, other) }
+
   steps = steps_of(history, item => item.change is :merge(_, _))
-  graph.reachable([entry], here => next_entries(steps, here))
+  group = reach(steps, [entry])
+  proof meaning.merges_join(standing_in(history.edits))
+  proof search_stays_joined(standing_in(history.edits), group.keys(), entry, group.size)
+  group
+}
+
+pub spec fn cuts_no_merge(items: [Edit], group: Set<Entry>) -> Bool {
+  every item in items {
+    if item.change is :merge(a, b) { group.has(a) == group.has(b) }
+  }
+}
+
+// Whether none of the group's merges waits for an entry, or could be set aside.
+pub spec fn has_sure_merges(items: [Edit], group: Set<Entry>) -> Bool {
+  every item in items {
+    if item.change is :merge(a, _) and group.has(a) {
+      not has_to_wait(items, item)
+        and every ring: List<Fact> { not is_real_loop(ring, item, items) }
+    }
+  }
 }
 
 // Whether all of a merge group's merges are sure to be in effect. `false` may be a false alarm.
 pub fn is_one_person(history: History, group: Set<Entry>) -> Bool {
+  proved require cuts_no_merge(standing_in(history.edits), group)
+  claim if result { has_sure_merges(standing_in(history.edits), group) }
+
   withdrawals = history.withdrawals()
   own = history.edits.filter(item => {
     item.change is :add(a, _) | :link(a, _) | :merge(a, _)
@@ -37,17 +64,36 @@ pub fn is_one_person(history: History, group: Set<Entry>) -> Bool {
       and not withdrawals.has(item.id)
   })
 
+  prove every item in standing_in(history.edits) {
+    if item.change is :link(a, _) | :merge(a, _) and group.has(a) { own.has(item) }
+  }
+
   // A merge waits for an entry that hasn't arrived.
   added =
     Set.of(own.filter_map(item => if item.change is :add(entry, _) { Text(entry) } else { none }))
   if not added.has_all(group) { return false }
+  prove every entry in group { is_added(standing_in(history.edits), entry) }
 
   // A loop would leave the group for a child, and come back by edits that rank before some merge.
   last = own.last_where(item => item.change is :merge(_, _)) else return true
+  prove every item in own {
+    if item.change is :merge(_, _) { not ranks_before(last, item) }
+  }
+
   children = own.filter_map(item => if item.change is :link(_, child) { Text(child) } else { none })
-  if children.is_empty() { return true }
-  steps = steps_of(history, item => ranks_before(item, last))
-  not graph.reachable(children, here => next_entries(steps, here)).has_any(group)
+  prove every item in own {
+    if item.change is :link(_, child) { children.has(child) }
+  }
+
+  steps = if children.is_empty() {
+    Steps()
+  } else {
+    steps_of(history, item => ranks_before(item, last))
+  }
+
+  below = reach(steps, children)
+  proof loops_come_back(standing_in(history.edits), group, below, last)
+  not below.has_any(group)
 }
 
 spec fn has_step(steps: Steps, from: Entry, to: Entry) -> Bool {
@@ -62,9 +108,23 @@ spec fn has_steps(steps: Steps, item: Edit) -> Bool {
   }
 }
 
+spec fn gives_step(item: Edit, from: Entry, to: Entry) -> Bool {
+  item.change == :link(from, to)
+    or item.change == :merge(from, to)
+    or item.change == :merge(to, from)
+}
+
 fn steps_of(history: History, is_counted: fn(Edit) -> Bool) -> Steps {
   claim every item in standing_in(history.edits) {
     if is_counted(item) { has_steps(result, item) }
+  }
+
+  claim every from: Entry {
+    every to: Entry {
+      if has_step(result, from, to) {
+        any item in standing_in(history.edits) { is_counted(item) and gives_step(item, from, to) }
+      }
+    }
   }
 
   withdrawals = history.withdrawals()
@@ -72,6 +132,16 @@ fn steps_of(history: History, is_counted: fn(Edit) -> Bool) -> Steps {
   for at, item in history.edits {
     invariant every done in history.edits[..at] {
       withdrawals.has(done.id) or not is_counted(done) or has_steps(steps, done)
+    }
+
+    invariant every from: Entry {
+      every to: Entry {
+        if has_step(steps, from, to) {
+          any done in history.edits {
+            not withdrawals.has(done.id) and is_counted(done) and gives_step(done, from, to)
+          }
+        }
+      }
     }
 
     if item.change is :link(a, b) | :merge(a, b)
@@ -101,7 +171,7 @@ fn leads(steps: Steps, start: Entry, goal: Entry) -> Bool {
     every facts: List<Fact> { not is_way(steps, facts, start, goal) }
   }
 
-  reached = graph.reachable([start], here => next_entries(steps, here))
+  reached = reach(steps, [start])
   prove every facts: List<Fact> {
     if is_way(steps, facts, start, goal) { reached.has(goal) }
   } by {
@@ -111,10 +181,23 @@ fn leads(steps: Steps, start: Entry, goal: Entry) -> Bool {
   reached.has(goal)
 }
 
-fn next_entries(steps: Steps, here: Entry) -> List<Entry> {
-  claim every to: Entry {
-    if has_step(steps, here, to) { result.has(to) }
+fn reach(steps: Steps, starts: [Entry]) -> Set<Entry> {
+  claim every start in starts { result.has(start) }
+  claim every from: Entry {
+    every to: Entry {
+      if result.has(from) and has_step(steps, from, to) { result.has(to) }
+    }
   }
+
+  claim every at, entry in result.keys() {
+    starts.has(entry) or any earlier in 0..at { has_step(steps, result.keys()[earlier], entry) }
+  }
+
+  graph.reachable(starts, here => next_entries(steps, here))
+}
+
+fn next_entries(steps: Steps, here: Entry) -> List<Entry> {
+  claim every to: Entry { result.has(to) == has_step(steps, here, to) }
 
   (steps.get(here) else return []).map(next => Text(next))
 }

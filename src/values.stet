@@ -1,20 +1,53 @@
 // The values that one person has been given for one detail, and what a new set records of them.
-import ./edits { Edit, EditId, Entry, Seen, Serial }
-import ./history { History }
-import ./shortcut
+part proofs/values
+
+import ./edits { Edit, EditId, Entry, Seen, Serial, ranks_before }
+import ./history { History, standing_in }
+import ./meaning { accounts_for, are_joined, gives }
+import ./shortcut { cuts_no_merge, has_sure_merges }
 import ./sync
 import ./tree { Tree }
 
 // What an add or a set gives to an entry.
 pub data Value { source: read Edit, entry: Str, text: Str }
 
+// Whether one of these edits gives this value, for this detail.
+pub spec fn is_given(held: [Edit], field: Text, value: Value) -> Bool {
+  held.has(value.source) and gives(value.source, value.entry, field, value.text)
+}
+
+pub spec fn are_ranked(found: [Value]) -> Bool {
+  every later in 0..found.size {
+    every earlier in 0..later { ranks_before(found[earlier].source, found[later].source) }
+  }
+}
+
+// Whether these are all of one person's values for the detail, in order of rank.
+pub spec fn are_values_of(
+  found: [Value],
+  held: [Edit],
+  person_of: Map<Entry, Size>,
+  person: Size,
+  field: Text,
+) -> Bool {
+  are_ranked(found) and every value: Value {
+    found.has(value) == (is_given(held, field, value) and person_of.get(value.entry) == person)
+  }
+}
+
 // Every value of the detail for the person that the entry belongs to, in order of rank, even those
 // that have been replaced. The result means nothing if the copy lacks the entry.
 pub fn of_person(history: History, entry: Entry, field: Str) -> List<Value> {
+  claim if Tree.of(history) returns shown and shown.person_of.get(entry) is some(person) {
+    are_values_of(result, history.edits, shown.person_of, person, field)
+  }
+
+  proof lone_entry_is_person(history, entry)
   if not is_ever_merged(history, entry) { return given_to(history, field, other => other == entry) }
 
   // Working out the tree is slow, so it's only done if a merge that's in doubt could matter.
   group = shortcut.merge_group(history, entry)
+  proof group_is_person(history, entry, group)
   found = given_to(history, field, other => group.has(other))
   if found.all(value => value.entry == entry) or shortcut.is_one_person(history, group) {
     return found
@@ -29,8 +62,18 @@ fn is_ever_merged(history: History, entry: Str) -> Bool {
 }
 
 fn given_to(history: History, field: Str, is_member: fn(Str) -> Bool) -> List<Value> {
+  claim are_ranked(result)
+  claim every value: Value {
+    result.has(value) == (is_given(history.edits, field, value) and is_member(value.entry))
+  }
+
   var found = List<Value>()
-  for item in history.edits {
+  for at, item in history.edits {
+    invariant are_ranked(found)
+    invariant every value: Value {
+      found.has(value) == (is_given(history.edits[..at], field, value) and is_member(value.entry))
+    }
+
     if item.change.assignment() is some(given) and is_member(given.entry) and given.field == field {
       found.push(Value { source: item, entry: given.entry, text: given.value })
     }
@@ -44,6 +87,21 @@ const few_values = 3
 
 // What a set records, if it's made on this copy and replaces these values.
 pub fn seen(history: History, had: [Value]) -> Frozen<Seen>? {
+  claim every value in had {
+    result is some(record) and record.has(value.entry, value.source.id)
+  }
+
+  claim if result is some(record) and every value in had { history.edits.has(value.source) } {
+    every entry: Entry {
+      every id: EditId {
+        if record.has(entry, id) {
+          (any value in had { value.entry == entry })
+            and any held in history.edits { held.id == id }
+        }
+      }
+    }
+  }
+
   if had.is_empty() { return none }
 
   summary = if had.size > few_values { sync.summarize(history) } else { sync.Summary() }
