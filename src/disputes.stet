@@ -1,24 +1,157 @@
 // Where relatives disagree on a detail. Like the tree, this is worked out afresh from the edits.
-import ./edits { Entry }
-import ./history { History }
+part proofs/disputes
+
+import ./edits { Edit, Entry, ranks_before }
+import ./history { History, is_ranked, standing_in, stands }
+import ./meaning { gives, last_given }
 import ./tree { Detail, Tree }
-import ./values { Value }
+import ./values { Value, are_ranked, are_values_of, is_given }
 
 // `open` has each value that nothing replaces, in order of rank. They aren't all the same text.
 pub data Dispute { field: Text, open: List<Detail> }
 
+spec fn replaces(later: Value, value: Value) -> Bool {
+  ranks_before(value.source, later.source) and later.source.has_seen(value.entry, value.source.id)
+}
+
+// Whether a set of the same detail replaces the value, and the two are on one person.
+spec fn is_replaced(held: [Edit], person_of: Map<Entry, Size>, field: Text, value: Value) -> Bool {
+  any later: Value {
+    is_given(held, field, later)
+      and person_of.get(later.entry) == person_of.get(value.entry)
+      and replaces(later, value)
+  }
+}
+
+spec fn is_open(
+  held: [Edit],
+  person_of: Map<Entry, Size>,
+  person: Size,
+  field: Text,
+  value: Value,
+) -> Bool {
+  is_given(held, field, value)
+    and person_of.get(value.entry) == person
+    and not is_replaced(held, person_of, field, value)
+}
+
+// Whether the value is open, and so is another of that person's that isn't the same text.
+pub spec fn is_disputed(
+  held: [Edit],
+  person_of: Map<Entry, Size>,
+  person: Size,
+  field: Text,
+  value: Value,
+) -> Bool {
+  is_open(held, person_of, person, field, value) and any other: Value {
+    is_open(held, person_of, person, field, other) and other.text != value.text
+  }
+}
+
+spec fn lists(found: [Dispute], field: Text, detail: Detail) -> Bool {
+  any dispute in found { dispute.field == field and dispute.open.has(detail) }
+}
+
+fn detail_of(value: Value) -> Detail { Detail { value: value.text, source: value.source.id } }
+
 // Each person's disputes, in the order in which the details were first given.
 pub fn of_people(history: History, shown: Tree) -> List<List<Dispute>> {
-  gather(history, shown.person_of, shown.people.size).map(details => {
-    details.filter_map((field, given) => {
-      open = disputed(given)
-      if open.is_empty() { return none }
-      Dispute {
-        field,
-        open: open.map(value => Detail { value: value.text, source: value.source.id }),
+  claim result.size == shown.people.size
+  claim every person in 0..result.size {
+    lists_disputed(result[person], history.edits, shown.person_of, person)
+  }
+
+  details = gather(history, shown.person_of, shown.people.size)
+  var found = List<List<Dispute>>()
+  for person, own in details {
+    invariant found.size == person
+    invariant every done in 0..person {
+      lists_disputed(found[done], history.edits, shown.person_of, done)
+    }
+
+    listed = among(own)
+    proof gathered_values_suffice(listed, own, history.edits, shown.person_of, person)
+    found.push(listed)
+  }
+
+  found
+}
+
+// Whether these disputes list all of the person's disputed values, and nothing else.
+spec fn lists_disputed(
+  found: [Dispute],
+  held: [Edit],
+  person_of: Map<Entry, Size>,
+  person: Size,
+) -> Bool {
+  every field: Text {
+    every detail: Detail {
+      lists(found, field, detail) == any value: Value {
+        is_disputed(held, person_of, person, field, value) and detail == detail_of(value)
       }
-    })
-  })
+    }
+  }
+}
+
+// No value drops out of sight unseen. This supposes that only links and merges are withdrawn.
+pub proof fn no_value_is_hidden(history: History, person: Size, field: Text, value: Value) {
+  require every item in history.edits {
+    if item.change is :add(_, _) | :set(_, _, _) { stands(history.edits, item) }
+  }
+
+  require is_given(history.edits, field, value)
+  claim if Tree.of(history) returns shown
+      and shown.person_of.get(value.entry) == person
+      and of_people(history, shown) returns found {
+    shown.people[person].detail(field) == value.text
+      or lists(found[person], field, Detail { value: value.text, source: value.source.id })
+      or is_replaced(history.edits, shown.person_of, field, value)
+  }
+
+  if Tree.of(history) returns shown and shown.person_of.get(value.entry) == person {
+    shown_value_is_open(history, shown, person, field, value)
+  }
+}
+
+// Copies that hold the same edits have the same disputes, in the same order.
+pub proof fn same_edits_show_same_disputes(a: History, b: History) {
+  require every item in a.edits { b.edits.has(item) }
+  require every item in b.edits { a.edits.has(item) }
+  claim identical(of_people(a, Tree.of(a)), of_people(b, Tree.of(b)))
+
+  history.arrival_order_is_forgotten(a, b)
+}
+
+// Takes the values of each of one person's details.
+fn among(details: Map<Str, List<Value>>) -> List<Dispute> {
+  proved require every _, given in details { are_ranked(given) }
+  claim lists_clashes(result, details)
+
+  var found = List<Dispute>()
+  for field, given in details {
+    invariant every done: Text {
+      every detail: Detail {
+        lists(found, done, detail)
+          == (not _rest.has(done) and is_clashing_detail(values_in(details, done), detail))
+      }
+    }
+
+    if dispute_over(field, given) is some(dispute) { found.push(dispute) }
+  }
+
+  found
+}
+
+fn dispute_over(field: Str, given: [Value]) -> Dispute? {
+  proved require are_ranked(given)
+  claim if result is some(dispute) { dispute.field == field }
+  claim every detail: Detail {
+    (result is some(dispute) and dispute.open.has(detail)) == is_clashing_detail(given, detail)
+  }
+
+  open = disputed(given)
+  if open.is_empty() { return none }
+  Dispute { field, open: open.map(value => detail_of(value)) }
 }
 
 // The values of each detail of each person. One that's waiting for its entry is nobody's yet.
@@ -27,8 +160,18 @@ fn gather(
   person_of: Map<Entry, Size>,
   count: Size,
 ) -> List<Map<Str, List<Value>>> {
+  claim result.size == count
+  claim every person in 0..count {
+    is_gathered(result[person], history.edits, person_of, person)
+  }
+
   var details = List.filled(count, Map<Str, List<Value>>())
-  for item in history.edits {
+  for at, item in history.edits {
+    invariant details.size == count
+    invariant every person in 0..count {
+      is_gathered(details[person], history.edits[..at], person_of, person)
+    }
+
     if item.change.assignment() is some(given) and person_of.get(given.entry) is some(person) {
       value = Value { source: item, entry: given.entry, text: given.value }
       details[person].get_or_insert(given.field, []).push(value)
@@ -41,8 +184,17 @@ fn gather(
 // Takes all the values of one person's detail, in order of rank, and returns the open ones. If
 // those agree there's no dispute, and it returns an empty list.
 pub fn disputed(given: [Value]) -> List<Value> {
+  proved require are_ranked(given)
+  claim are_ranked(result)
+  claim every value: Value { result.has(value) == clashes(given, value) }
+
   var open = List<Value>()
   for at, value in given {
+    invariant are_ranked(open)
+    invariant every done: Value {
+      open.has(done) == (given[..at].has(done) and survives(given, done))
+    }
+
     // A set ranks after all that its author had.
     if not given[at + 1..].any(later => later.source.has_seen(value.entry, value.source.id)) {
       open.push(value)

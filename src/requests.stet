@@ -2,10 +2,10 @@
 part proofs/requests
 
 import graph { UnionFind }
-import ./disputes
+import ./disputes { is_disputed }
 import ./edits { Change, Edit, EditId, Entry, Relative, ranks_before }
 import ./history { History, standing_in, stands }
-import ./meaning { are_joined, has_unique_ids, is_added, parts, without }
+import ./meaning { are_joined, gives, has_unique_ids, is_added, parts, without }
 import ./shortcut { may_close_loop }
 import ./tree { Fact, Tree }
 import ./values { Value }
@@ -83,6 +83,39 @@ spec fn can_unlink(held: [Edit], person_of: Map<Entry, Size>, parent: Entry, chi
     and any item in standing_in(held) { is_named_link(item, person_of, parent, child) }
 }
 
+spec fn can_choose(
+  held: [Edit],
+  person_of: Map<Entry, Size>,
+  person: Size,
+  field: Text,
+  text: Text,
+) -> Bool {
+  any value: Value {
+    is_disputed(held, person_of, person, field, value) and value.text == text
+  }
+}
+
+// Whether the change sets this text on the entry of the latest disputed value that has it.
+spec fn is_choice(
+  held: [Edit],
+  person_of: Map<Entry, Size>,
+  person: Size,
+  field: Text,
+  text: Text,
+  change: Change,
+) -> Bool {
+  any value: Value {
+    is_disputed(held, person_of, person, field, value)
+      and value.text == text
+      and change == :set(value.entry, field, text)
+      and every other: Value {
+        if is_disputed(held, person_of, person, field, other) and other.text == text {
+          not ranks_before(value.source, other.source)
+        }
+      }
+  }
+}
+
 // Fails with a Refusal if the request makes no sense on this copy. That includes a link or a merge
 // that would be set aside at once, since its author is still here to be told.
 pub fn edit_for(history: History, author: Relative, request: Request) -> Edit {
@@ -104,9 +137,26 @@ pub fn edit_for(history: History, author: Relative, request: Request) -> Edit {
     succeeds == (is_added(history.edits, entry) and field is not "" | "parent" | "child")
   }
 
+  claim if request is :choose(entry, field, text)
+      and Tree.of(history) returns shown
+      and shown.person_of.get(entry) is some(person) {
+    succeeds == can_choose(history.edits, shown.person_of, person, field, text)
+      and if succeeds {
+        is_choice(history.edits, shown.person_of, person, field, text, result.change)
+      }
+  }
+
   had = match request {
     :set(entry, field, _) | :choose(entry, field, _) => values.of_person(history, entry, field)
     else => []
+  }
+
+  proof {
+    if request is :choose(entry, field, _)
+        and Tree.of(history) returns shown
+        and shown.person_of.get(entry) is some(person) {
+      disputes.clashes_are_disputes(had, history.edits, shown.person_of, person, field)
+    }
   }
 
   var made = history.next_edit(author, change_for(history, author, request, had))
@@ -121,6 +171,42 @@ pub fn edit_for(history: History, author: Relative, request: Request) -> Edit {
   }
 
   made
+}
+
+// A set or a choice replaces each value that this copy has for that detail of that person, and no
+// other value of that detail, including any that the copy has yet to hear of.
+pub proof fn set_replaces_what_author_had(
+  history: History,
+  author: Relative,
+  request: Request,
+  value: Value,
+) {
+  require every held in history.edits {
+    if held.id == value.source.id { held == value.source }
+  }
+
+  claim if request is :set(entry, field, _) | :choose(entry, field, _)
+      and gives(value.source, value.entry, field, value.text)
+      and edit_for(history, author, request) returns made
+      and Tree.of(history) returns shown
+      and shown.person_of.get(entry) is some(person) {
+    made.has_seen(value.entry, value.source.id)
+      == (history.edits.has(value.source) and shown.person_of.get(value.entry) == person)
+  }
+}
+
+// `choose` never gives an entry a value that only another entry had.
+pub proof fn choice_moves_no_value(
+  history: History,
+  author: Relative,
+  entry: Entry,
+  field: Text,
+  text: Text,
+) {
+  claim if edit_for(history, author, :choose(entry, field, text)) returns made {
+    made.change is :set(target, which, value)
+      and any held in history.edits { gives(held, target, which, value) }
+  }
 }
 
 // `unlink` withdraws all the links that it names, and nothing else.
@@ -213,7 +299,14 @@ pub proof fn separate_undoes_merges(
 
 // `had` has the values of the detail that the request names, if it names one.
 fn change_for(history: History, author: Relative, request: Request, had: [Value]) -> Change {
+  proved require values.are_ranked(had)
   claim if succeeds { is_answer(history.edits, request, result) }
+  claim if succeeds and request is :choose(_, field, text) {
+    any value in had {
+      is_latest_with(had, text, value) and result == :set(value.entry, field, text)
+    }
+  }
+
   claim if request is :separate(first, second) and can_separate(history.edits, first, second) {
     succeeds
   }
@@ -231,10 +324,7 @@ fn change_for(history: History, author: Relative, request: Request, had: [Value]
     }
     :choose(entry, field, value) => {
       check_known(history, [entry])
-      open = disputes.disputed(had)
-      if open.is_empty() { fail Refusal.not_disputed(entry, field) }
-      chosen = open.last_where(each => each.text == value) else fail Refusal.not_a_disputed_value
-      :set(chosen.entry, field, value)
+      :set(chosen_value(had, entry, field, value).entry, field, value)
     }
     :link(parent, child) => {
       check_known(history, [parent, child])
@@ -257,6 +347,25 @@ fn change_for(history: History, author: Relative, request: Request, had: [Value]
       :separate(first, second, merges)
     }
   }
+}
+
+spec fn is_latest_with(had: [Value], text: Text, value: Value) -> Bool {
+  disputes.clashes(had, value) and value.text == text and every other in had {
+    if disputes.clashes(had, other) and other.text == text {
+      not ranks_before(value.source, other.source)
+    }
+  }
+}
+
+// The latest of a detail's disputed values that has this text.
+fn chosen_value(had: [Value], entry: Str, field: Str, text: Str) -> Value {
+  proved require values.are_ranked(had)
+  claim succeeds == any value in had { disputes.clashes(had, value) and value.text == text }
+  claim if succeeds { is_latest_with(had, text, result) }
+
+  open = disputes.disputed(had)
+  if open.is_empty() { fail Refusal.not_disputed(entry, field) }
+  open.last_where(each => each.text == text) else fail Refusal.not_a_disputed_value
 }
 
 fn has_entry(history: History, entry: Str) -> Bool {

@@ -38,6 +38,7 @@ pub spec fn are_values_of(
 // Every value of the detail for the person that the entry belongs to, in order of rank, even those
 // that have been replaced. The result means nothing if the copy lacks the entry.
 pub fn of_person(history: History, entry: Entry, field: Str) -> List<Value> {
+  claim are_ranked(result) and every value in result { is_given(history.edits, field, value) }
   claim if Tree.of(history) returns shown and shown.person_of.get(entry) is some(person) {
     are_values_of(result, history.edits, shown.person_of, person, field)
   }
