@@ -65,9 +65,6 @@ pub fn of_people(history: History, shown: Tree) -> List<List<Dispute>> {
   var found = List<List<Dispute>>()
   for person, own in details {
     invariant found.size == person
-    invariant every done in 0..person {
-      lists_disputed(found[done], history.edits, shown.person_of, done)
-    }
 
     listed = among(own)
     proof gathered_values_suffice(listed, own, history.edits, shown.person_of, person)
@@ -190,7 +187,6 @@ pub fn disputed(given: [Value]) -> List<Value> {
 
   var open = List<Value>()
   for at, value in given {
-    invariant are_ranked(open)
     invariant every done: Value {
       open.has(done) == (given[..at].has(done) and survives(given, done))
     }

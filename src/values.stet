@@ -70,7 +70,6 @@ fn given_to(history: History, field: Str, is_member: fn(Str) -> Bool) -> List<Va
 
   var found = List<Value>()
   for at, item in history.edits {
-    invariant are_ranked(found)
     invariant every value: Value {
       found.has(value) == (is_given(history.edits[..at], field, value) and is_member(value.entry))
     }

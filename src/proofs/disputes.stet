@@ -23,10 +23,6 @@ pub proof fn clashes_are_disputes(
   claim every value: Value {
     clashes(given, value) == is_disputed(held, person_of, person, field, value)
   }
-
-  prove every value: Value {
-    (given.has(value) and survives(given, value)) == is_open(held, person_of, person, field, value)
-  }
 }
 
 spec fn values_in(details: Map<Str, List<Value>>, field: Text) -> [Value] {

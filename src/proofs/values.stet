@@ -41,6 +41,7 @@ proof fn group_is_person(history: History, entry: Entry, group: Set<Entry>) {
         }
       }
 
+      // A merge that neither waits nor closes a loop is in effect.
       prove every item in standing {
         if item.change is :merge(a, _) and group.has(a) { shown.in_effect.has(item) }
       }
