@@ -35,6 +35,8 @@ Ann's entry `tom` is `ann/tom` to everyone, and she can leave off the `ann/`.
 | `status` | Prints the traffic so far, and the state of each copy |
 | `ann: add tom "Tom Reed"` | Adds an entry |
 | `ann: set tom born 1901` | Sets a detail, including `name`, but not `parent` or `child`. `""` erases it |
+| `ann: disputes`, `ann: disputes tom` | Lists the details that are disputed, for everyone or just for Tom |
+| `ann: choose tom born 1901` | Settles a dispute with one of its values |
 | `ann: link tom bo/may`, `ann: unlink tom bo/may` | Makes Tom a parent of May, or undoes that |
 | `ann: merge tom bo/thomas`, `ann: separate tom bo/thomas` | Makes two entries one person, or undoes that |
 | `ann: show`, `ann: log` | Prints her tree with what's set aside and why, or every edit with what became of it |
@@ -49,11 +51,27 @@ aside. Its confirmation lists both kinds together, in order of rank:
       Now in effect: bo#1 link ann/addie ann/may
       Now set aside: ann#6 link ann/may ann/addie
 
+A merge, or two relatives who set the same detail while apart, can leave a person with values that
+disagree. `show` gives the latest, and then the dispute. `disputes` says which edits gave the values,
+and `log` marks each that differs from the one shown, as in `[born disputed by bo#2]`.
+
+    Granny (ann/ada = bo/granny)
+      born: about 1900
+      Disputed name: 'Ada Louise Reed' or Granny
+      Disputed born: '3 May 1901' or 'about 1900'
+
+`choose` takes any of the person's entries, and sets the value on the entry that gave it, or the latest
+one if several did. So a separation won't leave Ada with Granny's date. A plain `set` settles a dispute
+too, and stays with the entry that it named.
+
 ## How it decides
 - **Rank.** Edits are ordered by Lamport time, and then by their author's name, so an edit ranks
   after all that its author had seen. A copy works out its tree from its edits in that order.
 - **Conflicts.** For a detail, the later edit wins, among all the entries of a merged person. For a
   loop, the earlier edits stand, and the one that would close it is set aside until the loop is gone.
+- **Disputes.** A set records which values of that detail its author had for that person, and
+  replaces those for as long as they're on one person with it. A value that nothing replaces is open,
+  and a detail is disputed if its open values differ.
 - **Separating.** A separation withdraws merges, and the tree is then as if they'd never been made.
   A change to a merged person stays with the entry that it named.
 - **Catching up.** A new edit is sent to every peer once. On each tick, a copy also tells one peer,
@@ -94,6 +112,18 @@ rules out a panic. src/meaning.stet defines the words that the claims on a tree 
    edits that went from set aside to in effect or the other way, each once, marked the right way and in
    order of rank. This supposes that no two edits have the same number. Printing that list, for the
    right copy and only once the undo is confirmed, is only tested.
+9. Each value whose entry has arrived is the text that its person has in the tree, or is listed in one
+   of their disputes, or is replaced by a later edit that's on the same person. This supposes that
+   nothing has withdrawn an `add` or a `set`. A person's disputes have all the open values of each
+   detail whose open values differ, and nothing else. A `set` or a `choose` replaces just the values
+   of that detail that its author's copy had for that person, supposing that no two edits have the
+   same number. Printing the disputes, and the order of them and their values, are only tested.
+10. Copies that hold the same edits have the same disputes in the same order, whatever order the edits
+    arrived in. By 5, a restart loses none of those edits.
+11. `choose` only sets a value on an entry that an edit on that copy has already given it to, for that
+    detail. If the copy has the entry, it's refused just when the value isn't a disputed one, and
+    otherwise it takes the entry of the latest open value with that text. Which reason a refusal gives
+    is only tested.
 
 `set` is refused just when the copy lacks the entry, or the detail's name is empty, `parent` or
 `child`. Which reason it gives is only tested.
@@ -101,20 +131,24 @@ rules out a panic. src/meaning.stet defines the words that the claims on a tree 
 ## What's only tested
 - The order of rank, and reading which edits an unlink or a separation lists. The proofs take both
   from the code.
+- That a journal from before there were disputes still opens.
 - Which of several merges in a chain `separate` prefers, and that `add`, `link` and `merge` are
-  refused only when they should be. Refusing a loop, `unlink`, what an undo prints and the tree itself
-  are compared with a plain model of the rules, on random histories. The quick test that clears a
-  harmless link or merge is proved never to clear one that closes a loop.
+  refused only when they should be. Refusing a loop, `unlink`, what an undo prints, disputes, `choose`
+  and the tree itself are compared with a plain model of the rules, on random histories. The quick
+  test that clears a harmless link or merge is proved never to clear one that closes a loop.
 - That a copy takes its peers in turn, and that every copy catches up once the network is mended.
 - That two relatives never share an edit's number, which rests on each node having its own name.
 - That the simulator hands each request and message to the right copy.
 - Scripts, `settle`, the simulated network and all that's printed, including that `show` leaves out
   erased details.
 
-`check` looks at rules 1 to 6 as it runs, and judges each tree with code of its own
+`check` looks at rules 1 to 6, 9 and 10 as it runs, and judges each tree with code of its own
 (src/inspection.stet). No real copy breaks a rule, so its tests give it ones that do.
 
 Each request looks through all of a copy's edits, so a script's time grows with the square of its
-length. One that enters 3,000 people takes under a second, 10,000 about ten seconds, and 30,000 a
-minute and a half. `show`, `log`, `unlink`, `separate` and a link or a merge that might close a loop
-work out the whole tree, which is much slower. Disks are simulated too: nothing is kept between runs.
+length. One that enters 3,000 people takes under a second, 10,000 about ten seconds, and 30,000
+about two minutes. A `set` or a `choose` on a merged person takes about as long as two merges.
+`show`, `log`, `disputes`, `unlink`, `separate` and a link or a merge that might close a loop work
+out the whole tree, which is much slower. So does a `set` or a `choose` if another entry has that
+detail, and a merge among them might be set aside or waiting. Disks are simulated too: nothing is
+kept between runs.
