@@ -1,7 +1,12 @@
 # Notes
 
 ## Open questions
-None.
+- Should a removal win over an edit that its author hadn't seen? The ticket has the entry gone on every
+  copy. But if Bo sets a detail of Tom, or links or merges him, while Ann removes him, that would break
+  rule 9 or rule 3. So there the rules win: the removal is held back, and Tom stays.
+- Should a held-back removal take effect by itself once the link or the merge is withdrawn? It does, as
+  an edit that was set aside comes back. So a separation can be followed by one of its entries going.
+  Rule 4 is read as it is for a link that was unlinked meanwhile: all is as if they'd never been merged.
 
 ## Rules that must always hold
 1. If we hold the same edits, we see the same tree, whatever order they reached us in.
@@ -19,6 +24,9 @@ None.
 10. If we hold the same edits, we see the same disputes, whatever order the edits arrived in, and after
     any restart.
 11. `choose` never gives an entry a value that only another entry had.
+12. `remove` takes away no entry but the one that I named.
+13. My copy never confirms a `remove` while it has a link or a merge of that entry that hasn't been
+    withdrawn.
 
 ## Other rules that a user would notice
 - A link or a merge that closes a loop on its author's own copy is refused, and makes no edit.
@@ -53,6 +61,16 @@ None.
   nothing, and an old correction shows as a dispute until someone settles it.
 - A refused `choose` makes no edit. It reports an unknown entry first, then a detail that isn't
   disputed, and then a value that isn't one of the disputed ones.
+- A removal replaces the values that its author's copy had for that entry, and no others.
+- A removal is held back while a link or a merge names the entry and hasn't been withdrawn, even one
+  that's set aside or waiting. It's also held back while the entry has a value, even an erasure, that
+  neither a removal nor a `set` or a `choose` on that same entry replaces.
+- While its removal is held back, an entry keeps its name and details, and can be named in any request,
+  including another `remove`. `show` and `log` name the latest edit that keeps it.
+- A removal can't be withdrawn. An undo that lets one take effect doesn't list it, by rule 8.
+- A request that names a removed entry is refused just where one for an unknown entry would be, and so
+  is an `add` of its tag.
+- If several relatives remove an entry, `log` says that it was removed by the one that ranks last.
 - An edit that arrives before an entry that it names is kept and listed as waiting, and takes effect
   when the entry arrives.
 - An edit whose save was cut off isn't confirmed, but is kept and spreads if all of it was written.
