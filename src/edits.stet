@@ -25,13 +25,14 @@ pub type Change =
   | merge(first: Entry, second: Entry)
   | unlink(parent: Entry, child: Entry, links: List<EditId>)
   | separate(first: Entry, second: Entry, merges: List<EditId>)
+  | remove(entry: Entry)
 
 // The edits that an unlink or a separation withdraws. It lists them, so that it can't withdraw one
 // that its author hadn't seen. Its two entries are only there to describe it.
 pub fn Change.withdraws(self) -> [EditId] {
   match self {
     :unlink(_, _, targets) | :separate(_, _, targets) => targets
-    :add(_, _) | :set(_, _, _) | :link(_, _) | :merge(_, _) => []
+    :add(_, _) | :set(_, _, _) | :link(_, _) | :merge(_, _) | :remove(_) => []
   }
 }
 
@@ -39,8 +40,17 @@ pub fn Change.withdraws(self) -> [EditId] {
 pub fn Change.names_only(self, is_known: fn(Entry) -> Bool) -> Bool {
   match self {
     :add(_, _) | :unlink(_, _, _) | :separate(_, _, _) => true
-    :set(entry, _, _) => is_known(entry)
+    :set(entry, _, _) | :remove(entry) => is_known(entry)
     :link(a, b) | :merge(a, b) => is_known(a) and is_known(b)
+  }
+}
+
+// The entries that the change is about.
+pub fn Change.subjects(self) -> List<Str> {
+  match self {
+    :add(entry, _) | :set(entry, _, _) | :remove(entry) => [entry]
+    :link(a, b) | :merge(a, b) => [a, b]
+    :unlink(_, _, _) | :separate(_, _, _) => []
   }
 }
 
@@ -54,12 +64,13 @@ pub fn Change.assignment(self) -> Assignment? {
   match self {
     :add(entry, name) => Assignment { entry, field: name_field, value: name }
     :set(entry, field, value) => Assignment { entry, field, value }
-    :link(_, _) | :merge(_, _) | :unlink(_, _, _) | :separate(_, _, _) => none
+    :link(_, _) | :merge(_, _) | :unlink(_, _, _) | :separate(_, _, _) | :remove(_) => none
   }
 }
 
-// The values of a detail that a set's author had for that person. Listing them all would make each
-// correction longer than the last, so most are given by `up_to`.
+// The values of a detail that a set's author had for that person, or all that a removal's author
+// had for that entry. Listing them all would make each correction longer than the last, so most are
+// given by `up_to`.
 pub data Seen {
   entries: List<Entry> = [],  // The values were on these entries.
   up_to: List<EditId> = [],   // The author had each of these edits, and all with lower numbers.
@@ -75,13 +86,14 @@ pub data Edit {
   id: EditId,
   time: Int,  // A Lamport clock: it's above the time of every edit that the author held.
   change: Change,
-  replaces: Frozen<Seen>? = none,  // Only a set replaces anything.
+  replaces: Frozen<Seen>? = none,  // Only a set or a removal replaces anything.
   is_choice: Bool = false,  // A `choose` makes a set, which differs only in how it's printed.
 }
 
 pub Edit is Bytes
 
-// Whether this edit replaces the value that another gave to an entry, for the same detail.
+// Whether this edit replaces the value that another gave to an entry. Ask a set only about values
+// of its own detail.
 pub fn Edit.has_seen(self, entry: Str, id: EditId) -> Bool {
   @replaces is some(seen) and seen.has(entry, id)
 }

@@ -1,6 +1,7 @@
 // The edits that one copy holds. They're kept in order of rank, so nothing here remembers the order
 // that they arrived in.
 import ./edits { Change, Edit, EditId, Relative, ranks_before }
+import ./removal
 
 pub type History { pub readonly edits: List<Edit> = [] }
   claim every later in 0..@edits.size {
@@ -137,13 +138,20 @@ pub spec fn stands(all: [Edit], item: Edit) -> Bool {
 
 pub spec fn standing_in(all: [Edit]) -> [Edit] { all.filter(item => stands(all, item)) }
 
-// The edits that are left once the withdrawals and their targets have canceled out.
+// The edits that are left once the withdrawals and their targets have canceled out, and the
+// entries that were removed have taken their values with them.
 pub fn History.standing(self) -> List<Edit> {
   claim result == standing_in(@edits)
   claim is_ranked(result)
 
   withdrawals = @withdrawals()
-  @edits.filter(item => item.change.withdraws().is_empty() and not withdrawals.has(item.id))
+  fates = removal.fates(self)
+  @edits.filter(item => {
+    item.change.withdraws().is_empty()
+      and not withdrawals.has(item.id)
+      and not (item.change is :add(entry, _) | :set(entry, _, _) | :remove(entry)
+        and fates.get(entry) is some(:removed(_)))
+  })
 }
 
 // Taking a withdrawal and its targets out of a history leaves the same edits standing.

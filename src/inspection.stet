@@ -8,7 +8,7 @@ import ./tree { Detail, Fact, Person, SetAside }
 // This completes a sentence that begins "Ann's tree".
 pub data Flaw { message: Text }
 
-// `held` is in order of rank.
+// `held` is in order of rank. It has no removals, since no story makes one.
 pub fn check_tree(held: [Edit], people: [Person], set_aside: [SetAside]) {
   if has_loop(people.map(person => person.parents)) {
     fail Flaw { message: "makes someone their own ancestor" }
@@ -26,7 +26,7 @@ pub fn check_tree(held: [Edit], people: [Person], set_aside: [SetAside]) {
     is_ready = match item.change {
       :link(a, b) | :merge(a, b) => numbers.has(a) and numbers.has(b)
       :add(entry, _) | :set(entry, _, _) => numbers.has(entry)
-      :unlink(_, _, _) | :separate(_, _, _) => false
+      :unlink(_, _, _) | :separate(_, _, _) | :remove(_) => false
     }
 
     if not is_ready or withdrawn.has(item.id) { continue }

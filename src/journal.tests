@@ -35,3 +35,14 @@ test "a journal from before there were disputes still opens, and its sets replac
     Edit { id: id("ann", 2), time: 2, change: :set("a", "born", "1") },
   ]
 }
+
+test "a journal from before there were removals still opens" {
+  saved = codec.from_hex(
+    "00000039855724d85d2073e89ad8c60182b4162cf50343616e6ec324c1416144626f726e4132"
+      + "83abc857eaabed60a102b4162cf50243616e6e61416103"
+  ) else panic("not hex")
+  expect decode(saved).edits is [item]
+    and item.change == :set("a", "born", "2")
+    and item.is_choice
+    and item.has_seen("a", id("ann", 2))
+}

@@ -9,7 +9,7 @@ pub spec fn is_added(items: [Edit], entry: Entry) -> Bool {
 // Whether the edit names an entry that hasn't arrived.
 pub spec fn has_to_wait(items: [Edit], item: Edit) -> Bool {
   match item.change {
-    :set(entry, _, _) => not is_added(items, entry)
+    :set(entry, _, _) | :remove(entry) => not is_added(items, entry)
     :link(a, b) | :merge(a, b) => not is_added(items, a) or not is_added(items, b)
     :add(_, _) | :unlink(_, _, _) | :separate(_, _, _) => false
   }

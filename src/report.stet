@@ -158,6 +158,7 @@ fn change_text(item: Edit) -> Text {
     :unlink(parent, child, links) => shlex.join(["unlink", parent, child]) + withdrawing(links)
     :separate(first, second, merges) =>
       shlex.join(["separate", first, second]) + withdrawing(merges)
+    :remove(entry) => shlex.join(["remove", entry])
   }
 }
 

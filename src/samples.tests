@@ -20,6 +20,10 @@ pub fn after(before: History, author: Str, changes: [Change]) -> History {
       made.replaces = values.seen(history, values.of_person(history, entry, field))
     }
 
+    if change is :remove(entry) {
+      made.replaces = values.seen(history, values.of_entry(history, entry))
+    }
+
     history.add(made)
   }
 

@@ -93,7 +93,7 @@ fn any_request(edit rng: random.Rng, held: History, step: Size) -> Text {
       :add(entry, _) => entries.push(entry)
       :link(parent, child) => undos.push("unlink {parent} {child}")
       :merge(first, second) => undos.push("separate {first} {second}")
-      :set(_, _, _) | :unlink(_, _, _) | :separate(_, _, _) => {}
+      :set(_, _, _) | :unlink(_, _, _) | :separate(_, _, _) | :remove(_) => {}
     }
   }
 

@@ -213,7 +213,7 @@ fn tie_of(item: Edit, cause: Size, numbers: Map<Entry, Size>) -> Step? {
       bond: :same_as,
       cause,
     }
-    :add(_, _) | :set(_, _, _) | :unlink(_, _, _) | :separate(_, _, _) => none
+    :add(_, _) | :set(_, _, _) | :unlink(_, _, _) | :separate(_, _, _) | :remove(_) => none
   }
 }
 
@@ -247,7 +247,7 @@ fn latest_details(
   details
 }
 
-// Returns the person that an entry belongs to, or none if it hasn't arrived.
+// Returns the person that an entry belongs to, or none if it hasn't arrived or was removed.
 pub fn Tree.person(self, entry: Str) -> read Person? { @people[try @person_of.get(entry)] }
 
 // A detail that was never given, or was erased, is empty.

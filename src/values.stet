@@ -58,6 +58,18 @@ pub fn of_person(history: History, entry: Entry, field: Str) -> List<Value> {
   given_to(history, field, other => person_of.get(other) == person_of.get(entry))
 }
 
+// Every value that the entry itself has been given, for any detail.
+pub fn of_entry(history: History, entry: Entry) -> List<Value> {
+  var found = List<Value>()
+  for item in history.edits {
+    if item.change.assignment() is some(given) and given.entry == entry {
+      found.push(Value { source: item, entry: given.entry, text: given.value })
+    }
+  }
+
+  found
+}
+
 fn is_ever_merged(history: History, entry: Str) -> Bool {
   history.edits.any(item => item.change is :merge(a, b) and (a == entry or b == entry))
 }
@@ -85,7 +97,7 @@ fn given_to(history: History, field: Str, is_member: fn(Str) -> Bool) -> List<Va
 // A summary takes a slow look at every edit, so this many values are just listed.
 const few_values = 3
 
-// What a set records, if it's made on this copy and replaces these values.
+// What a set or a removal records, if it's made on this copy and replaces these values.
 pub fn seen(history: History, had: [Value]) -> Frozen<Seen>? {
   claim every value in had {
     result is some(record) and record.has(value.entry, value.source.id)
