@@ -17,6 +17,8 @@ test "a script's mistakes stop it, and name the line" with scenarios {
       == mistake("line 2: the relatives have already been named")
     expect run_command("run", input: "relatives ann\nbo: show\nann: show\n")
       == mistake("line 2: bo isn't one of the relatives")
+    expect run_command("run", input: "relatives ann\nann: remove tom may\n")
+      == mistake("line 2: expected `ann: remove ENTRY`")
     expect run_command("run x")
       == CommandResult { exit_code: 2, stderr: "family-tree: \"x\": no such file or folder\n" }
   })
@@ -863,6 +865,111 @@ test "a choice doesn't replace a value that its author hadn't seen" with scenari
       ann#5 merge ann/a ann/b
       bo#1 set ann/b born 1903 [born disputed by ann#6]
       ann#6 choose ann/a born 1901
+
+    """
+  with_tool(() => {
+    expect run_command("run", input: input) == CommandResult { stdout }
+  })
+}
+
+test "any request that names a removed entry is refused, and its tag stays taken" with scenarios {
+  input = """
+    relatives ann bo
+    ann: add tom Tom
+    ann: add may May
+    ann: remove zed
+    ann: remove tom
+    ann: remove tom
+    ann: add tom Thomas
+    ann: set tom parent May
+    ann: choose tom name Tom
+    ann: disputes tom
+    ann: link may tom
+    ann: unlink tom may
+    ann: merge tom tom
+    ann: separate may tom
+    ann: link zed tom
+    ann: link tom zed
+    ann: set may born 1930
+    settle
+    bo: add tom Tommy
+    bo: show
+    """
+  stdout = """
+    ann#1 add ann/tom Tom
+    ann#2 add ann/may May
+    ann's copy refuses:
+      This copy has no entry ann/zed.
+    ann#3 remove ann/tom
+    ann's copy refuses:
+      ann/tom was removed.
+    ann's copy refuses:
+      ann/tom was removed.
+    ann's copy refuses:
+      ann/tom was removed.
+    ann's copy refuses:
+      ann/tom was removed.
+    ann's copy refuses:
+      ann/tom was removed.
+    ann's copy refuses:
+      ann/tom was removed.
+    ann's copy refuses:
+      ann/tom was removed.
+    ann's copy refuses:
+      ann/tom was removed.
+    ann's copy refuses:
+      ann/tom was removed.
+    ann's copy refuses:
+      This copy has no entry ann/zed.
+    ann's copy refuses:
+      ann/tom was removed.
+    ann#4 set ann/may born 1930
+    Settled after 1 tick: ann, bo.
+    bo#1 add bo/tom Tommy
+    bo's tree, from 5 edits:
+      May (ann/may)
+        born: 1930
+      Tommy (bo/tom)
+
+    """
+  with_tool(() => {
+    expect run_command("run", input: input) == CommandResult { stdout }
+  })
+}
+
+test "a removal is lost with a save that's cut off, and survives a crash once confirmed"
+    with scenarios {
+  input = """
+    relatives ann
+    ann: add ada Ada
+    ann: add tom Tom
+    ann: crash saving 40
+    ann: remove tom
+    ann: remove tom
+    ann: restart
+    ann: show
+    ann: remove tom
+    ann: crash
+    ann: restart
+    ann: set tom born 1901
+    ann: set ada born 1900
+    ann: show
+    """
+  stdout = """
+    ann#1 add ann/ada Ada
+    ann#2 add ann/tom Tom
+    ann crashed while saving, so the edit isn't confirmed.
+    ann's copy is down.
+    ann's tree, from 2 edits:
+      Ada (ann/ada)
+      Tom (ann/tom)
+    ann#3 remove ann/tom
+    ann's copy refuses:
+      ann/tom was removed.
+    ann#4 set ann/ada born 1900
+    ann's tree, from 4 edits:
+      Ada (ann/ada)
+        born: 1900
 
     """
   with_tool(() => {

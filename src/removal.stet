@@ -30,6 +30,16 @@ pub fn fates(history: History) -> Map<Entry, Fate> {
   found
 }
 
+// Whether one entry is gone. This is quicker than finding the fates of all.
+pub fn is_removed(history: History, entry: Str) -> Bool {
+  if not history.edits.any(item => item.change is :remove(named) and named == entry) {
+    return false
+  }
+
+  own = history.edits.filter(item => item.change.subjects().has(entry))
+  fate_of(own, history.withdrawals()) is :removed(_)
+}
+
 // `own` has the edits that are about one entry, in order of rank, and one of them removes it.
 fn fate_of(own: [Edit], withdrawals: Map<EditId, EditId>) -> Fate {
   if not own.any(item => item.change is :add(_, _)) { return :waiting }

@@ -84,11 +84,11 @@ fn loop_lines(labels: Map<Entry, Text>, ring: [Fact]) -> List<Text> {
 }
 
 // Everyone's disputes, or just those of one entry's person, each with the edits of its open values.
-// Fails with a Refusal if the copy lacks that entry.
+// Fails with a Refusal if the copy lacks that entry, or it was removed.
 pub fn dispute_lines(history: History, only: Entry?) -> List<Text> {
-  shown = Tree.of(history)
-  if only is some(entry) and not shown.person_of.has(entry) { fail Refusal.unknown_entry(entry) }
+  if only is some(entry) { requests.check_known(history, [entry]) }
 
+  shown = Tree.of(history)
   by_id = Map.of(history.edits, item => (item.id, item))
   var lines = List<Text>()
   for at, of_person in disputes.of_people(history, shown) {
@@ -171,6 +171,8 @@ pub fn refusal_lines(history: History, refusal: Refusal) -> List<Text> {
   match refusal {
     :entry_exists(entry) => ["There is already an entry {entry}."]
     :unknown_entry(entry) => ["This copy has no entry {entry}."]
+    :removed_entry(entry) => ["{entry} was removed."]
+    :still_tied(entry) => ["{entry} still has a link or a merge."]
     :same_entry(entry) => ["That names {entry} twice."]
     :unnamed_detail => ["A detail needs a name."]
     :detail_like_link(field) => ["A detail can't be called {field}. Use link."]

@@ -6,6 +6,7 @@ import ./disputes { is_disputed }
 import ./edits { Change, Edit, EditId, Entry, Relative, ranks_before }
 import ./history { History, standing_in, stands }
 import ./meaning { are_joined, gives, has_unique_ids, is_added, parts, without }
+import ./removal
 import ./shortcut { may_close_loop }
 import ./tree { Fact, Tree }
 import ./values { Value }
@@ -20,10 +21,13 @@ pub type Request =
   | unlink(parent: Entry, child: Entry)
   | merge(first: Entry, second: Entry)
   | separate(first: Entry, second: Entry)
+  | remove(entry: Entry)
 
 pub type Refusal =
   | entry_exists(Entry)
   | unknown_entry(Entry)
+  | removed_entry(Entry)
+  | still_tied(Entry)
   | same_entry(Entry)
   | unnamed_detail
   | detail_like_link(field: Text)
@@ -51,6 +55,7 @@ pub spec fn is_answer(held: [Edit], request: Request, change: Change) -> Bool {
       and b == second
       and merges.size > 0
       and parts(standing_in(held), merges, first, second)
+    :remove(entry) => change == :remove(entry)
   }
 }
 
@@ -148,6 +153,7 @@ pub fn edit_for(history: History, author: Relative, request: Request) -> Edit {
 
   had = match request {
     :set(entry, field, _) | :choose(entry, field, _) => values.of_person(history, entry, field)
+    :remove(entry) => values.of_entry(history, entry)
     else => []
   }
 
@@ -297,7 +303,7 @@ pub proof fn separate_undoes_merges(
   tree.separation_undoes_merges(separated, never_merged, made)
 }
 
-// `had` has the values of the detail that the request names, if it names one.
+// `had` has the values that the request would replace.
 fn change_for(history: History, author: Relative, request: Request, had: [Value]) -> Change {
   proved require values.are_ranked(had)
   claim if succeeds { is_answer(history.edits, request, result) }
@@ -314,7 +320,11 @@ fn change_for(history: History, author: Relative, request: Request, had: [Value]
   match request {
     :add(tag, name) => {
       entry = entry_name(author, tag)
-      if has_entry(history, entry) { fail Refusal.entry_exists(entry) }
+      if has_entry(history, entry) {
+        check_known(history, [entry])
+        fail Refusal.entry_exists(entry)
+      }
+
       :add(entry, name)
     }
     :set(entry, field, value) => {
@@ -346,6 +356,11 @@ fn change_for(history: History, author: Relative, request: Request, had: [Value]
       if merges.is_empty() { fail Refusal.not_merged(first, second) }
       :separate(first, second, merges)
     }
+    :remove(entry) => {
+      check_known(history, [entry])
+      if is_tied(history, entry) { fail Refusal.still_tied(entry) }
+      :remove(entry)
+    }
   }
 }
 
@@ -372,10 +387,22 @@ fn has_entry(history: History, entry: Str) -> Bool {
   history.edits.any(item => item.change is :add(added, _) and added == entry)
 }
 
-fn check_known(history: History, entries: [Str]) {
+// Fails with a Refusal for the first entry that the copy lacks, or that was removed.
+pub fn check_known(history: History, entries: [Str]) {
   for entry in entries {
     if not has_entry(history, entry) { fail Refusal.unknown_entry(entry) }
+    if removal.is_removed(history, entry) { fail Refusal.removed_entry(entry) }
   }
+}
+
+// Whether a link or a merge names the entry, even one that's set aside or waiting.
+fn is_tied(history: History, entry: Str) -> Bool {
+  withdrawals = history.withdrawals()
+  history.edits.any(item => {
+    item.change is :link(a, b) | :merge(a, b)
+      and (a == entry or b == entry)
+      and not withdrawals.has(item.id)
+  })
 }
 
 // `show` lists a person's links among their details, under these two names.

@@ -18,6 +18,7 @@ test "a request can only name entries that this copy has" {
     :unlink("a", "x"),
     :merge("x", "a"),
     :separate("a", "x"),
+    :remove("x"),
   )
   expect asked(four_people(), request) fails :unknown_entry("x")
 }
@@ -89,4 +90,19 @@ test "an unlink within one person leaves the opposite link for a separation to g
   expect asked(history, :unlink("b", "a")) fails :not_linked("b", "a")
   expect asked(history, :unlink("a", "a")) fails :not_linked("a", "a")
   expect asked(history, :unlink("a", "b")) == :unlink("a", "b", [id("bo", 1)])
+}
+
+test "a link or a merge that's set aside or waiting stops a removal" {
+  history = concurrently([each(Change.link("a", "a"), :link("x", "a"), :merge("a", "x"))], [])
+  expect asked(history, :remove("a")) fails :still_tied("a")
+  expect asked(history, :remove("b")) == :remove("b")
+}
+
+test "an entry whose removal is held back can be changed, and removed again" {
+  var history = concurrently([:remove("a")], [:set("a", "born", "1901")])
+  for request in [Request.set("a", "died", "1980"), :remove("a")] {
+    history.add(edit_for(history, "cy", request))
+  }
+
+  expect asked(history, :remove("a")) fails :removed_entry("a")
 }

@@ -63,6 +63,7 @@ table Usage | operands: Str {
   online    | ""
   crash     | " [saving PERCENT]"
   restart   | ""
+  remove    | " ENTRY"
 }
 
 fn parse_action(relative: Str, words: [Text]) -> Action {
@@ -74,6 +75,7 @@ fn parse_action(relative: Str, words: [Text]) -> Action {
     ["unlink", parent, child] => :ask(:unlink(resolve(relative, parent), resolve(relative, child)))
     ["merge", a, b] => :ask(:merge(resolve(relative, a), resolve(relative, b)))
     ["separate", a, b] => :ask(:separate(resolve(relative, a), resolve(relative, b)))
+    ["remove", entry] => :ask(:remove(resolve(relative, entry)))
     ["show"] => :show
     ["log"] => :log
     ["disputes"] => :disputes(none)

@@ -21,6 +21,7 @@ test mistake_in {
   "ann: add tom O'Neil"   => "a quote isn't closed"
   "ann: add tom Tom Reed" => "expected `ann: add TAG NAME`"
   "ann: choose a born"    => "expected `ann: choose ENTRY FIELD VALUE`"
+  "ann: remove"           => "expected `ann: remove ENTRY`"
   "ann: disputes a b"     => "expected `ann: disputes [ENTRY]`"
   "ann: add bo/tom Tom"   => "a relative's name or a tag can't be empty or have a slash"
   "relatives ann ann/bo"  => "a relative's name or a tag can't be empty or have a slash"
