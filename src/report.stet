@@ -3,13 +3,14 @@ import shlex
 import ./disputes
 import ./edits { Edit, EditId, Entry, name_field }
 import ./history { History }
+import ./removal
 import ./requests { Refusal }
 import ./tree { Fact, Person, Tree }
 import ./undo
 
 pub fn indented(lines: [Text]) -> List<Text> { lines.map(line => "  {line}") }
 
-// The people, and then each edit that's set aside or waiting, with the reason.
+// The people, and then each edit that's set aside, held back or waiting, with the reason.
 pub fn tree_lines(history: History) -> List<Text> {
   shown = Tree.of(history)
   var children = List.filled(shown.people.size, List<Size>())
@@ -41,6 +42,14 @@ pub fn tree_lines(history: History) -> List<Text> {
   for aside in shown.set_aside {
     lines.push("Set aside: {edit_text(by_id[aside.id])}")
     lines.append(indented(loop_lines(labels, aside.ring)))
+  }
+
+  fates = removal.fates(history)
+  for item in history.edits {
+    if item.change is :remove(entry) and fates[entry] is :held_back(keeper) {
+      lines.push("Held back: {edit_text(item)}")
+      lines.push("  It would take away {edit_text(by_id[keeper])}")
+    }
   }
 
   for id in shown.waiting {
@@ -119,6 +128,16 @@ pub fn log_lines(history: History) -> List<Text> {
       for detail in dispute.open.filter(each => each.value != winner.value) {
         remarks[detail.source] = "{dispute.field} disputed by {winner.source}"
       }
+    }
+  }
+
+  fates = removal.fates(history)
+  for item in history.edits {
+    if item.change.assignment() is some(given)
+        and fates.get(given.entry) is some(:removed(latest)) {
+      remarks[item.id] = "removed by {latest}"
+    } else if item.change is :remove(entry) and fates[entry] is :held_back(keeper) {
+      remarks[item.id] = "held back by {keeper}"
     }
   }
 
