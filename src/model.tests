@@ -6,6 +6,7 @@ import ./edits { Change, Edit, EditId }
 import ./history { History }
 import ./report
 import ./requests { Refusal, Request, edit_for }
+import ./samples { history_of }
 import ./session { Session }
 import ./tree { Fact, Tree }
 
@@ -110,7 +111,7 @@ fn model_of(held: [Edit]) -> Model {
   for item in held.sorted_by(each => (each.time, each.id.author[..])) {
     if withdrawn.has(item.id) { continue }
     needed: List<Text> = match item.change {
-      :set(entry, _, _) => [entry]
+      :set(entry, _, _) | :remove(entry) => [entry]
       :link(a, b) | :merge(a, b) => [a, b]
       else => []
     }
@@ -537,4 +538,92 @@ test "the generated quarrels have choices, and sets that were made with a value 
   expect made.any(
     item => item.replaces is some(seen) and not seen.others.is_empty() and not seen.up_to.is_empty()
   )
+}
+
+// Like any_request, but with removals, and few enough links and merges to allow them.
+fn any_tidying(edit rng: random.Rng) -> Request {
+  if rng.below(5) == 0 { :remove(pick(edit rng, all_entries)) } else { any_quarrel(edit rng) }
+}
+
+fn is_tied(held: [Edit], entry: Text) -> Bool {
+  held.any(item => {
+    item.change is :link(a, b) | :merge(a, b)
+      and (a == entry or b == entry)
+      and not held.any(
+        undo => undo.change is :unlink(_, _, ids) | :separate(_, _, ids) and ids.has(item.id)
+      )
+  })
+}
+
+// The entries that a removal names, and that can go without a link, a merge or a value being lost
+// unseen. This too goes by what each edit's author held.
+fn Tangle.gone(self, held: [Edit]) -> List<Text> {
+  model_of(held).entries.filter(entry => {
+    own = held.filter_map(item => given_by(item)).filter(given => given.entry == entry)
+    removals = held.filter(item => item.change == :remove(entry)).map(item => item.id)
+    not removals.is_empty() and not is_tied(held, entry) and own.all(given => {
+      rivals = own.filter(other => other.field == given.field).map(other => other.id)
+      (removals + rivals).any(id => @made_from[id].any(had => had.id == given.id))
+    })
+  })
+}
+
+test "every copy shows what it would without removals, but for the entries that are gone" (
+  seed: Int,
+) {
+  tangled = tangle(seed, any_tidying)
+  for history in tangled.histories {
+    gone = tangled.gone(history.edits)
+    shown = Tree.of(history)
+    unremoved = history_of(history.edits.filter(item => item.change is not :remove(_)))
+    whole = Tree.of(unremoved)
+    expect shown.person_of.keys() == whole.person_of.keys().filter(entry => not gone.has(entry))
+    expect pairs_shown(shown).parent == pairs_shown(whole).parent
+    expect shown.set_aside == whole.set_aside
+    expect shown.waiting == model_of(history.edits).waiting
+    for entry, at in shown.person_of {
+      expect shown.people[at].details == whole.person(entry)?.details
+      expect disputes.of_people(history, shown)[at]
+        == disputes.of_people(unremoved, whole)[whole.person_of[entry]]
+    }
+
+    for at, line in report.log_lines(history) {
+      if given_by(history.edits[at]) is some(given) and gone.has(given.entry) {
+        expect history.edits.last_where(item => item.change == :remove(given.entry)) is some(latest)
+          and line.ends_with("[removed by {latest.id}]")
+      } else {
+        expect not line.contains("removed by")
+      }
+    }
+  }
+}
+
+test "a removal is refused for the first reason that applies, or takes just its entry" (seed: Int) {
+  tangled = tangle(seed, any_tidying)
+  for history in tangled.histories {
+    gone = tangled.gone(history.edits)
+    entries = model_of(history.edits).entries
+    for entry in all_entries {
+      if not entries.has(entry) {
+        expect asking(history, :remove(entry)) fails Refusal.unknown_entry(entry)
+      } else if gone.has(entry) {
+        expect asking(history, :remove(entry)) fails Refusal.removed_entry(entry)
+      } else if is_tied(history.edits, entry) {
+        expect asking(history, :remove(entry)) fails Refusal.still_tied(entry)
+      } else {
+        expect Tree.of(asking(history, :remove(entry))).person_of.keys()
+          == entries.filter(other => other != entry and not gone.has(other))
+      }
+    }
+  }
+}
+
+test "the generated removals take effect, wait, and are held back by each kind of edit" {
+  histories = List.filled_by(30, seed => tangle(seed, any_tidying)).flat_map(each => each.histories)
+  lines = histories.flat_map(history => report.tree_lines(history) + report.log_lines(history))
+  expect lines.any(line => line.contains("[removed by"))
+  expect lines.any(line => line.starts_with("Waiting") and line.contains(" remove "))
+  for kind in [" set ", " link ", " merge "] {
+    expect lines.any(line => line.contains("It would take away") and line.contains(kind))
+  }
 }
