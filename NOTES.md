@@ -4,9 +4,9 @@
 - Should a removal win over an edit that its author hadn't seen? The ticket has the entry gone on every
   copy. But if Bo sets a detail of Tom, or links or merges him, while Ann removes him, that would break
   rule 9 or rule 3. So there the rules win: the removal is held back, and Tom stays.
-- Should a held-back removal take effect by itself once the link or the merge is withdrawn? It does, as
-  an edit that was set aside comes back. So a separation can be followed by one of its entries going.
-  Rule 4 is read as it is for a link that was unlinked meanwhile: all is as if they'd never been merged.
+- Should a held-back removal take effect once the link or the merge is withdrawn? After an `unlink` it
+  does. But by rule 4 a separation gives both entries back, so it cancels the removals of those two
+  that its author had, and it takes another `remove` to be rid of the entry.
 
 ## Rules that must always hold
 1. If we hold the same edits, we see the same tree, whatever order they reached us in.
@@ -67,7 +67,8 @@
   neither a removal nor a `set` or a `choose` on that same entry replaces.
 - While its removal is held back, an entry keeps its name and details, and can be named in any request,
   including another `remove`. `show` and `log` name the latest edit that keeps it.
-- A removal can't be withdrawn. An undo that lets one take effect doesn't list it, by rule 8.
+- A canceled removal counts for nothing. One that the separator hadn't seen isn't canceled.
+- An undo doesn't list a removal that it cancels or lets take effect. `log` shows both.
 - A request that names a removed entry is refused just where one for an unknown entry would be, and so
   is an `add` of its tag.
 - If several relatives remove an entry, `log` says that it was removed by the one that ranks last.

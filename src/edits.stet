@@ -86,7 +86,7 @@ pub data Edit {
   id: EditId,
   time: Int,  // A Lamport clock: it's above the time of every edit that the author held.
   change: Change,
-  replaces: Frozen<Seen>? = none,  // Only a set or a removal replaces anything.
+  replaces: Frozen<Seen>? = none,  // For a set or a removal. See `cancels` for a separation.
   is_choice: Bool = false,  // A `choose` makes a set, which differs only in how it's printed.
 }
 
@@ -96,6 +96,11 @@ pub Edit is Bytes
 // of its own detail.
 pub fn Edit.has_seen(self, entry: Str, id: EditId) -> Bool {
   @replaces is some(seen) and seen.has(entry, id)
+}
+
+// The removals that a separation cancels, so that it can give both of its entries back.
+pub fn Edit.cancels(self) -> [EditId] {
+  if @change is :separate(_, _, _) and @replaces is some(seen) { seen.others } else { [] }
 }
 
 // Orders all edits in the same way on every copy, with no need for real clocks.

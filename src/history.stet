@@ -139,16 +139,18 @@ pub spec fn stands(all: [Edit], item: Edit) -> Bool {
 pub spec fn standing_in(all: [Edit]) -> [Edit] { all.filter(item => stands(all, item)) }
 
 // The edits that are left once the withdrawals and their targets have canceled out, and the
-// entries that were removed have taken their values with them.
+// entries that were removed have taken their values with them. A canceled removal goes too.
 pub fn History.standing(self) -> List<Edit> {
   claim result == standing_in(@edits)
   claim is_ranked(result)
 
   withdrawals = @withdrawals()
+  canceled = removal.cancellations(self)
   fates = removal.fates(self)
   @edits.filter(item => {
     item.change.withdraws().is_empty()
       and not withdrawals.has(item.id)
+      and not (item.change is :remove(_) and canceled.has(item.id))
       and not (item.change is :add(entry, _) | :set(entry, _, _) | :remove(entry)
         and fates.get(entry) is some(:removed(_)))
   })

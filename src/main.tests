@@ -1219,3 +1219,50 @@ test "show and log say what holds a removal back" with scenarios {
     expect run_command("run", input: input) == CommandResult { stdout }
   })
 }
+
+test "a separation gives back an entry whose removal the merge held back" with scenarios {
+  input = """
+    relatives ann bo
+    ann: add tom Tom
+    bo: add tom Tom
+    ann: set tom born 1901
+    settle
+    ann: remove tom
+    bo: merge tom ann/tom
+    settle
+    bo: separate tom ann/tom
+    settle
+    ann: restart
+    ann: show
+    ann: remove tom
+    ann: log
+    """
+  stdout = """
+    ann#1 add ann/tom Tom
+    bo#1 add bo/tom Tom
+    ann#2 set ann/tom born 1901
+    Settled after 1 tick: ann, bo.
+    ann#3 remove ann/tom
+    bo#2 merge bo/tom ann/tom
+    Settled after 1 tick: ann, bo.
+    bo#3 separate bo/tom ann/tom, withdrawing bo#2
+    Settled after 1 tick: ann, bo.
+    ann's tree, from 6 edits:
+      Tom (ann/tom)
+        born: 1901
+      Tom (bo/tom)
+    ann#4 remove ann/tom
+    ann's log:
+      ann#1 add ann/tom Tom [removed by ann#4]
+      bo#1 add bo/tom Tom
+      ann#2 set ann/tom born 1901 [removed by ann#4]
+      ann#3 remove ann/tom [canceled by bo#3]
+      bo#2 merge bo/tom ann/tom [withdrawn by bo#3]
+      bo#3 separate bo/tom ann/tom, withdrawing bo#2
+      ann#4 remove ann/tom
+
+    """
+  with_tool(() => {
+    expect run_command("run", input: input) == CommandResult { stdout }
+  })
+}

@@ -555,12 +555,23 @@ fn is_tied(held: [Edit], entry: Text) -> Bool {
   })
 }
 
+// Whether the edit is a removal, and someone who had it has separated its entry.
+fn Tangle.is_canceled(self, held: [Edit], item: Edit) -> Bool {
+  item.change is :remove(entry) and held.any(undo => {
+    undo.change is :separate(a, b, _)
+      and (a == entry or b == entry)
+      and @made_from[undo.id].has(item)
+  })
+}
+
 // The entries that a removal names, and that can go without a link, a merge or a value being lost
 // unseen. This too goes by what each edit's author held.
 fn Tangle.gone(self, held: [Edit]) -> List<Text> {
   model_of(held).entries.filter(entry => {
     own = held.filter_map(item => given_by(item)).filter(given => given.entry == entry)
-    removals = held.filter(item => item.change == :remove(entry)).map(item => item.id)
+    removals = held
+      .filter(item => item.change == :remove(entry) and not @is_canceled(held, item))
+      .map(item => item.id)
     not removals.is_empty() and not is_tied(held, entry) and own.all(given => {
       rivals = own.filter(other => other.field == given.field).map(other => other.id)
       (removals + rivals).any(id => @made_from[id].any(had => had.id == given.id))
@@ -580,7 +591,10 @@ test "every copy shows what it would without removals, but for the entries that 
     expect shown.person_of.keys() == whole.person_of.keys().filter(entry => not gone.has(entry))
     expect pairs_shown(shown).parent == pairs_shown(whole).parent
     expect shown.set_aside == whole.set_aside
-    expect shown.waiting == model_of(history.edits).waiting
+    expect shown.waiting
+      == model_of(
+        history.edits.filter(item => not tangled.is_canceled(history.edits, item))
+      ).waiting
     for entry, at in shown.person_of {
       expect shown.people[at].details == whole.person(entry)?.details
       expect disputes.of_people(history, shown)[at]
@@ -618,10 +632,22 @@ test "a removal is refused for the first reason that applies, or takes just its 
   }
 }
 
-test "the generated removals take effect, wait, and are held back by each kind of edit" {
+test "a separation takes no entry out of the tree, whatever removals were held back" (seed: Int) {
+  for history in tangle(seed, any_tidying).histories {
+    before = Tree.of(history)
+    for (a, b) in pairs_shown(before).same {
+      if a != b {
+        expect Tree.of(asking(history, :separate(a, b))).person_of.keys() == before.person_of.keys()
+      }
+    }
+  }
+}
+
+test "the generated removals take effect, wait, are canceled, and are held back in each way" {
   histories = List.filled_by(30, seed => tangle(seed, any_tidying)).flat_map(each => each.histories)
   lines = histories.flat_map(history => report.tree_lines(history) + report.log_lines(history))
   expect lines.any(line => line.contains("[removed by"))
+  expect lines.any(line => line.contains("[canceled by"))
   expect lines.any(line => line.starts_with("Waiting") and line.contains(" remove "))
   for kind in [" set ", " link ", " merge "] {
     expect lines.any(line => line.contains("It would take away") and line.contains(kind))

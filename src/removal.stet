@@ -9,10 +9,28 @@ pub type Fate =
   | held_back(by: EditId)  // This is the latest edit that keeps the entry.
   | removed(by: EditId)    // This is the latest removal.
 
-// The fate of each entry that a removal names.
+// For each removal that has been canceled, a separation that canceled it.
+pub fn cancellations(history: History) -> Map<EditId, EditId> {
+  var found = Map<EditId, EditId>()
+  for item in history.edits {
+    for target in item.cancels() { found[target] = item.id }
+  }
+
+  found
+}
+
+// The removals that haven't been canceled, of the entries that pass the test.
+pub fn of_entries(history: History, is_wanted: fn(Str) -> Bool) -> List<Edit> {
+  all = history.edits.filter(item => item.change is :remove(entry) and is_wanted(entry))
+  if all.is_empty() { return [] }
+  canceled = cancellations(history)
+  all.filter(item => not canceled.has(item.id))
+}
+
+// The fate of each entry that has a removal that hasn't been canceled.
 pub fn fates(history: History) -> Map<Entry, Fate> {
   var named = Map<Entry, List<Edit>>()
-  for item in history.edits {
+  for item in of_entries(history, _ => true) {
     if item.change is :remove(entry) { named[entry] = [] }
   }
 
@@ -25,23 +43,22 @@ pub fn fates(history: History) -> Map<Entry, Fate> {
   }
 
   withdrawals = history.withdrawals()
+  canceled = cancellations(history)
   var found = Map<Entry, Fate>()
-  for entry, own in named { found[entry] = fate_of(own, withdrawals) }
+  for entry, own in named { found[entry] = fate_of(own, withdrawals, canceled) }
   found
 }
 
 // Whether one entry is gone. This is quicker than finding the fates of all.
 pub fn is_removed(history: History, entry: Str) -> Bool {
-  if not history.edits.any(item => item.change is :remove(named) and named == entry) {
-    return false
-  }
-
+  if of_entries(history, named => named == entry).is_empty() { return false }
   own = history.edits.filter(item => item.change.subjects().has(entry))
-  fate_of(own, history.withdrawals()) is :removed(_)
+  fate_of(own, history.withdrawals(), cancellations(history)) is :removed(_)
 }
 
-// `own` has the edits that are about one entry, in order of rank, and one of them removes it.
-fn fate_of(own: [Edit], withdrawals: Map<EditId, EditId>) -> Fate {
+// `about` has the edits that are about one entry, in order of rank, and one of them removes it.
+fn fate_of(about: [Edit], withdrawals: Map<EditId, EditId>, canceled: Map<EditId, EditId>) -> Fate {
+  own = about.filter(item => not (item.change is :remove(_) and canceled.has(item.id)))
   if not own.any(item => item.change is :add(_, _)) { return :waiting }
 
   keeper = own.last_where(item => match item.change {

@@ -27,7 +27,7 @@ test "a value, a link or a merge that the remover hadn't seen keeps the whole en
   expect Tree.of(history).people == Tree.of(unseen).people
 }
 
-test "a removal takes effect once the link or the merge is withdrawn" {
+test "a removal takes effect if the link or the merge was withdrawn meanwhile" {
   (tie, undo) = each(
     (Change.link("a", "b"), Change.unlink("a", "b", [id("bo", 1)])),
     (:merge("a", "b"), :separate("a", "b", [id("bo", 1)])),

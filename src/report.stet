@@ -45,7 +45,7 @@ pub fn tree_lines(history: History) -> List<Text> {
   }
 
   fates = removal.fates(history)
-  for item in history.edits {
+  for item in removal.of_entries(history, _ => true) {
     if item.change is :remove(entry) and fates[entry] is :held_back(keeper) {
       lines.push("Held back: {edit_text(item)}")
       lines.push("  It would take away {edit_text(by_id[keeper])}")
@@ -136,11 +136,12 @@ pub fn log_lines(history: History) -> List<Text> {
     if item.change.assignment() is some(given)
         and fates.get(given.entry) is some(:removed(latest)) {
       remarks[item.id] = "removed by {latest}"
-    } else if item.change is :remove(entry) and fates[entry] is :held_back(keeper) {
+    } else if item.change is :remove(entry) and fates.get(entry) is some(:held_back(keeper)) {
       remarks[item.id] = "held back by {keeper}"
     }
   }
 
+  for target, undo in removal.cancellations(history) { remarks[target] = "canceled by {undo}" }
   for target, undo in history.withdrawals() { remarks[target] = "withdrawn by {undo}" }
   for id in shown.waiting { remarks[id] = "waiting for an entry to arrive" }
   for aside in shown.set_aside {

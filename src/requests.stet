@@ -3,7 +3,7 @@ part proofs/requests
 
 import graph { UnionFind }
 import ./disputes { is_disputed }
-import ./edits { Change, Edit, EditId, Entry, Relative, ranks_before }
+import ./edits { Change, Edit, EditId, Entry, Relative, Seen, ranks_before }
 import ./history { History, standing_in, stands }
 import ./meaning { are_joined, gives, has_unique_ids, is_added, parts, without }
 import ./removal
@@ -167,7 +167,12 @@ pub fn edit_for(history: History, author: Relative, request: Request) -> Edit {
 
   var made = history.next_edit(author, change_for(history, author, request, had))
   made.is_choice = request is :choose(_, _, _)
-  made.replaces = values.seen(history, had)
+  made.replaces = if request is :separate(first, second) {
+    removals_to_cancel(history, first, second)
+  } else {
+    values.seen(history, had)
+  }
+
   if may_close_loop(history, made) {
     var trial = history
     trial.add(made)
@@ -447,6 +452,13 @@ fn merges_between(history: History, first: Entry, second: Entry) -> List<EditId>
   picked = pick_merges(merges, first, second)
   proof only_merges_matter(merges, standing_in(history.edits), picked, first, second)
   picked
+}
+
+// A removal that a merge holds back would otherwise take its entry as soon as it's separated.
+fn removals_to_cancel(history: History, first: Entry, second: Entry) -> Frozen<Seen>? {
+  found = removal.of_entries(history, entry => entry == first or entry == second)
+  if found.is_empty() { return none }
+  Frozen.of(Seen { others: found.map(item => item.id) })
 }
 
 // Goes through the merges in order, and picks each one that would make the two entries one person.
