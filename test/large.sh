@@ -43,5 +43,18 @@ test "$(grep -c ', by ' out)" = 1000
 } | "$PROGRAM" run > out
 test "$(grep Disputed out)" = '    Disputed born: 0 or 5000'
 
+# Ann removes 3,000 people while Bo gives every third one a date. Just those stay.
+{
+  echo "relatives ann bo"
+  seq 1 3000 | sed 's/.*/ann: add p& Person&/'
+  echo settle
+  seq 1 3000 | sed 's/^/ann: remove p/'
+  seq 3 3 3000 | sed 's|.*|bo: set ann/p& born &|'
+  printf '%s\n' "settle" "bo: restart" "bo: show" "bo: log"
+} | "$PROGRAM" run > out
+test "$(grep -c '^  Person' out)" = 1000
+test "$(grep -c '^  Held back: ' out)" = 1000
+test "$(grep -c 'removed by' out)" = 2000
+
 "$PROGRAM" check --runs 1 --steps 3000 --relatives 6
 "$PROGRAM" check --runs 300
