@@ -2,8 +2,9 @@
 part proofs/disputes
 
 import ./edits { Edit, Entry, ranks_before }
-import ./history { History, is_ranked, standing_in, stands }
+import ./history { History, is_ranked, standing_in }
 import ./meaning { gives, last_given }
+import ./removal
 import ./tree { Detail, Tree }
 import ./values { Value, are_ranked, are_values_of, is_given }
 
@@ -90,12 +91,17 @@ spec fn lists_disputed(
   }
 }
 
+spec fn withdraws_no_value(held: [Edit]) -> Bool {
+  every item in held {
+    if item.change is :add(_, _) | :set(_, _, _) {
+      every other in held { not other.change.withdraws().has(item.id) }
+    }
+  }
+}
+
 // No value drops out of sight unseen. This supposes that only links and merges are withdrawn.
 pub proof fn no_value_is_hidden(history: History, person: Size, field: Text, value: Value) {
-  require every item in history.edits {
-    if item.change is :add(_, _) | :set(_, _, _) { stands(history.edits, item) }
-  }
-
+  require withdraws_no_value(history.edits)
   require is_given(history.edits, field, value)
   claim if Tree.of(history) returns shown
       and shown.person_of.get(value.entry) == person
@@ -103,6 +109,13 @@ pub proof fn no_value_is_hidden(history: History, person: Size, field: Text, val
     shown.people[person].detail(field) == value.text
       or lists(found[person], field, Detail { value: value.text, source: value.source.id })
       or is_replaced(history.edits, shown.person_of, field, value)
+  }
+
+  // If its entry has arrived and isn't shown, a removal or a set on that entry replaces it.
+  claim if Tree.of(history) returns shown
+      and meaning.is_added(history.edits, value.entry)
+      and not shown.person_of.has(value.entry) {
+    removal.is_superseded(history.edits, value.source, value.entry, field)
   }
 
   if Tree.of(history) returns shown and shown.person_of.get(value.entry) == person {

@@ -1,7 +1,7 @@
 // The edits that one copy holds. They're kept in order of rank, so nothing here remembers the order
 // that they arrived in.
-import ./edits { Change, Edit, EditId, Relative, ranks_before }
-import ./removal
+import ./edits { Change, Edit, EditId, Entry, Relative, ranks_before }
+import ./removal { is_canceled, is_gone }
 
 pub type History { pub readonly edits: List<Edit> = [] }
   claim every later in 0..@edits.size {
@@ -134,6 +134,9 @@ pub spec fn is_ranked(items: [Edit]) -> Bool {
 pub spec fn stands(all: [Edit], item: Edit) -> Bool {
   item.change.withdraws().is_empty()
     and every other in all { not other.change.withdraws().has(item.id) }
+    and not is_canceled(all, item)
+    and not (item.change is :add(entry, _) | :set(entry, _, _) | :remove(entry)
+      and is_gone(all, entry))
 }
 
 pub spec fn standing_in(all: [Edit]) -> [Edit] { all.filter(item => stands(all, item)) }
@@ -156,19 +159,37 @@ pub fn History.standing(self) -> List<Edit> {
   })
 }
 
+// Whether an edit is neither the undo, nor one that it withdraws or cancels.
+pub spec fn is_spared(undo: Edit, item: Edit) -> Bool {
+  item != undo
+    and not undo.change.withdraws().has(item.id)
+    and not (item.change is :remove(_) and undo.cancels().has(item.id))
+}
+
 // Taking a withdrawal and its targets out of a history leaves the same edits standing.
 pub proof fn withdrawn_edits_leave_no_trace(all: [Edit], rest: [Edit], undo: Edit) {
   require all.has(undo), not undo.change.withdraws().is_empty()
   require every item in all {
-    if undo.change.withdraws().has(item.id) { item.change.withdraws().is_empty() }
+    if undo.change.withdraws().has(item.id) { item.change is :link(_, _) | :merge(_, _) }
   }
 
-  require rest == all.filter(item => item != undo and not undo.change.withdraws().has(item.id))
+  require rest == all.filter(item => is_spared(undo, item))
   claim standing_in(all) == standing_in(rest)
+
+  prove every item in all {
+    if item.change is :remove(_) {
+      is_canceled(all, item) == (not rest.has(item) or is_canceled(rest, item))
+    }
+  }
+
+  prove every entry: Entry { is_gone(all, entry) == is_gone(rest, entry) } by {
+    prove removal.has_tie(all, entry) == removal.has_tie(rest, entry)
+    removal.other_edits_change_no_fate(all, rest, entry)
+  }
 
   filters_combine(
     all,
-    item => item != undo and not undo.change.withdraws().has(item.id),
+    item => is_spared(undo, item),
     item => stands(rest, item),
     item => stands(all, item),
   )

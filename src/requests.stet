@@ -4,9 +4,9 @@ part proofs/requests
 import graph { UnionFind }
 import ./disputes { is_disputed }
 import ./edits { Change, Edit, EditId, Entry, Relative, Seen, ranks_before }
-import ./history { History, standing_in, stands }
+import ./history { History, is_spared, standing_in, stands }
 import ./meaning { are_joined, gives, has_unique_ids, is_added, parts, without }
-import ./removal
+import ./removal { has_tie, is_gone, is_present }
 import ./shortcut { may_close_loop }
 import ./tree { Fact, Tree }
 import ./values { Value }
@@ -55,7 +55,7 @@ pub spec fn is_answer(held: [Edit], request: Request, change: Change) -> Bool {
       and b == second
       and merges.size > 0
       and parts(standing_in(held), merges, first, second)
-    :remove(entry) => change == :remove(entry)
+    :remove(entry) => change == :remove(entry) and not has_tie(held, entry)
   }
 }
 
@@ -64,6 +64,18 @@ spec fn can_separate(held: [Edit], first: Entry, second: Entry) -> Bool {
     and is_added(held, first)
     and is_added(held, second)
     and are_joined(standing_in(held), first, second)
+}
+
+// Whether these are the ids of just those removals of the two entries that aren't yet canceled.
+spec fn cancels_removals_of(held: [Edit], ids: [EditId], first: Entry, second: Entry) -> Bool {
+  every id: EditId {
+    ids.has(id) == any item in held {
+      item.id == id
+        and item.change is :remove(entry)
+        and (entry == first or entry == second)
+        and not removal.is_canceled(held, item)
+    }
+  }
 }
 
 // Whether the edit is a link that `unlink parent child` means. Each entry stands for its whole
@@ -83,8 +95,8 @@ spec fn is_named_link(
 }
 
 spec fn can_unlink(held: [Edit], person_of: Map<Entry, Size>, parent: Entry, child: Entry) -> Bool {
-  is_added(held, parent)
-    and is_added(held, child)
+  is_present(held, parent)
+    and is_present(held, child)
     and any item in standing_in(held) { is_named_link(item, person_of, parent, child) }
 }
 
@@ -139,7 +151,11 @@ pub fn edit_for(history: History, author: Relative, request: Request) -> Edit {
   }
 
   claim if request is :set(entry, field, _) {
-    succeeds == (is_added(history.edits, entry) and field is not "" | "parent" | "child")
+    succeeds == (is_present(history.edits, entry) and field is not "" | "parent" | "child")
+  }
+
+  claim if request is :remove(entry) {
+    succeeds == (is_present(history.edits, entry) and not has_tie(history.edits, entry))
   }
 
   claim if request is :choose(entry, field, text)
@@ -149,6 +165,10 @@ pub fn edit_for(history: History, author: Relative, request: Request) -> Edit {
       and if succeeds {
         is_choice(history.edits, shown.person_of, person, field, text, result.change)
       }
+  }
+
+  claim if succeeds and request is :separate(first, second) {
+    cancels_removals_of(history.edits, result.cancels(), first, second)
   }
 
   had = match request {
@@ -161,6 +181,7 @@ pub fn edit_for(history: History, author: Relative, request: Request) -> Edit {
     if request is :choose(entry, field, _)
         and Tree.of(history) returns shown
         and shown.person_of.get(entry) is some(person) {
+      prove is_present(history.edits, entry)
       disputes.clashes_are_disputes(had, history.edits, shown.person_of, person, field)
     }
   }
@@ -220,6 +241,36 @@ pub proof fn choice_moves_no_value(
   }
 }
 
+// A removal replaces each value that this copy has for that entry, and no other.
+pub proof fn removal_replaces_what_author_had(
+  history: History,
+  author: Relative,
+  entry: Entry,
+  field: Text,
+  value: Value,
+) {
+  require every held in history.edits {
+    if held.id == value.source.id { held == value.source }
+  }
+
+  require gives(value.source, value.entry, field, value.text)
+  claim if edit_for(history, author, :remove(entry)) returns made {
+    made.has_seen(value.entry, value.source.id)
+      == (history.edits.has(value.source) and value.entry == entry)
+  }
+}
+
+// Once a copy has added the edit that `remove` makes, the entry is gone.
+pub proof fn remove_takes_entry(before: History, after: History, made: Edit, entry: Entry) {
+  require edit_for(before, made.id.author, :remove(entry)) returns answer and answer == made
+  require after.edits == before.edits + [made]
+  require not removal.is_canceled(before.edits, made)
+  claim if Tree.of(after) returns shown { not shown.person_of.has(entry) }
+
+  prove made.change == :remove(entry) and after.edits.has(made)
+  prove is_gone(after.edits, entry)
+}
+
 // `unlink` withdraws all the links that it names, and nothing else.
 pub proof fn unlink_withdraws_named_links(
   history: History,
@@ -273,20 +324,14 @@ pub proof fn separate_parts_entries(
   }
 
   left = without(standing_in(before.edits), made.change.withdraws())
-  prove every item in standing_in(after.edits) { left.has(item) }
-  prove every item in standing_in(before.edits) {
-    if item.change is :add(_, _) {
-      stands(after.edits, item) and standing_in(after.edits).has(item)
-    }
-  }
-
+  separation_keeps_entries(before.edits, after.edits, made, first, second)
   if Tree.of(after) returns shown {
     meaning.more_merges_join_more(shown.in_effect, left, first, second)
   }
 }
 
 // On any copy that comes to hold that edit and those that its author held, the tree is just what it
-// would be if the merges that it withdraws had never been made.
+// would be if the merges that it withdraws had never been made, nor the removals that it cancels.
 pub proof fn separate_undoes_merges(
   asker: History,
   made: Edit,
@@ -299,8 +344,7 @@ pub proof fn separate_undoes_merges(
     and answer == made
   require has_unique_ids(separated.edits), separated.edits.has(made)
   require every item in asker.edits { separated.edits.has(item) }
-  require never_merged.edits
-    == separated.edits.filter(item => item != made and not made.change.withdraws().has(item.id))
+  require never_merged.edits == separated.edits.filter(item => is_spared(made, item))
   claim if Tree.of(separated) returns after and Tree.of(never_merged) returns before {
     identical(after, before)
   }
@@ -320,6 +364,18 @@ fn change_for(history: History, author: Relative, request: Request, had: [Value]
 
   claim if request is :separate(first, second) and can_separate(history.edits, first, second) {
     succeeds
+  }
+
+  claim if request is :unlink(parent, child) and Tree.of(history) returns shown {
+    if can_unlink(history.edits, shown.person_of, parent, child) { succeeds }
+  }
+
+  claim if request is :choose(entry, _, text) and is_present(history.edits, entry) {
+    succeeds == any value in had { disputes.clashes(had, value) and value.text == text }
+  }
+
+  proof {
+    if request is :separate(first, second) { joined_entries_are_tied(history.edits, first, second) }
   }
 
   match request {
@@ -394,6 +450,8 @@ fn has_entry(history: History, entry: Str) -> Bool {
 
 // Fails with a Refusal for the first entry that the copy lacks, or that was removed.
 pub fn check_known(history: History, entries: [Str]) {
+  claim succeeds == every entry in entries { is_present(history.edits, entry) }
+
   for entry in entries {
     if not has_entry(history, entry) { fail Refusal.unknown_entry(entry) }
     if removal.is_removed(history, entry) { fail Refusal.removed_entry(entry) }
@@ -402,6 +460,8 @@ pub fn check_known(history: History, entries: [Str]) {
 
 // Whether a link or a merge names the entry, even one that's set aside or waiting.
 fn is_tied(history: History, entry: Str) -> Bool {
+  claim result == has_tie(history.edits, entry)
+
   withdrawals = history.withdrawals()
   history.edits.any(item => {
     item.change is :link(a, b) | :merge(a, b)
@@ -424,6 +484,14 @@ fn check_pair(history: History, first: Str, second: Str) {
 // Every link from an entry of the one person to an entry of the other, even if it's set aside.
 // Within one person that would take both directions, so there the entries themselves have to match.
 fn links_between(history: History, parent: Entry, child: Entry) -> List<EditId> {
+  claim if Tree.of(history) returns shown {
+    every id: EditId {
+      result.has(id) == any item in standing_in(history.edits) {
+        item.id == id and is_named_link(item, shown.person_of, parent, child)
+      }
+    }
+  }
+
   person_of = Tree.of(history).person_of
   history.standing().filter_map(item => {
     :link(from, to) = item.change else return none
@@ -456,6 +524,13 @@ fn merges_between(history: History, first: Entry, second: Entry) -> List<EditId>
 
 // A removal that a merge holds back would otherwise take its entry as soon as it's separated.
 fn removals_to_cancel(history: History, first: Entry, second: Entry) -> Frozen<Seen>? {
+  claim cancels_removals_of(
+    history.edits,
+    if result is some(seen) { seen.others } else { [] },
+    first,
+    second,
+  )
+
   found = removal.of_entries(history, entry => entry == first or entry == second)
   if found.is_empty() { return none }
   Frozen.of(Seen { others: found.map(item => item.id) })

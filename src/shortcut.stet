@@ -5,8 +5,9 @@ part proofs/shortcut
 
 import graph
 import ./edits { Change, Edit, Entry, ranks_before }
-import ./history { History, standing_in }
+import ./history { History, is_ranked, standing_in }
 import ./meaning { are_joined, has_to_wait, is_added, is_real_loop, states }
+import ./removal { is_gone }
 import ./tree { Fact }
 
 // For each entry, its children and the entries that it's merged with.
@@ -64,6 +65,7 @@ pub fn is_one_person(history: History, group: Set<Entry>) -> Bool {
       and not withdrawals.has(item.id)
   })
 
+  prove is_ranked(own)
   prove every item in standing_in(history.edits) {
     if item.change is :link(a, _) | :merge(a, _) and group.has(a) { own.has(item) }
   }
@@ -72,14 +74,10 @@ pub fn is_one_person(history: History, group: Set<Entry>) -> Bool {
   added =
     Set.of(own.filter_map(item => if item.change is :add(entry, _) { Text(entry) } else { none }))
   if not added.has_all(group) { return false }
-  prove every entry in group { is_added(standing_in(history.edits), entry) }
+  proof no_merge_waits(history.edits, group)
 
   // A loop would leave the group for a child, and come back by edits that rank before some merge.
-  last = own.last_where(item => item.change is :merge(_, _)) else return true
-  prove every item in own {
-    if item.change is :merge(_, _) { not ranks_before(last, item) }
-  }
-
+  last = last_merge(own) else return true
   children = own.filter_map(item => if item.change is :link(_, child) { Text(child) } else { none })
   prove every item in own {
     if item.change is :link(_, child) { children.has(child) }
@@ -94,6 +92,15 @@ pub fn is_one_person(history: History, group: Set<Entry>) -> Bool {
   below = reach(steps, children)
   proof loops_come_back(standing_in(history.edits), group, below, last)
   not below.has_any(group)
+}
+
+fn last_merge(items: [Edit]) -> read Edit? {
+  proved require is_ranked(items)
+  claim every item in items {
+    if item.change is :merge(_, _) { result is some(last) and not ranks_before(last, item) }
+  }
+
+  items.last_where(item => item.change is :merge(_, _))
 }
 
 spec fn has_step(steps: Steps, from: Entry, to: Entry) -> Bool {

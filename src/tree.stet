@@ -3,7 +3,7 @@
 part proofs/tree
 
 import ./edits { Edit, EditId, Entry, name_field, ranks_before }
-import ./history { History, is_ranked, standing_in }
+import ./history { History, is_ranked, is_spared, standing_in }
 import ./lineage {
   Bond, Kinship, Lineage, Step, cuts_no_merge, holds, is_kinship_of, nobody_is_own_ancestor,
 }
@@ -59,7 +59,7 @@ pub proof fn same_edits_show_same_tree(a: History, b: History) {
 }
 
 // After a separation, the tree is just what it would be if the merges that it withdraws had never
-// been made, whatever other edits rank before, between or after them.
+// been made, nor the removals that it cancels, whatever other edits rank before, between or after.
 pub proof fn separation_undoes_merges(separated: History, never_merged: History, separation: Edit) {
   require separated.edits.has(separation), separation.change is :separate(_, _, _)
   require not separation.change.withdraws().is_empty()
@@ -67,9 +67,7 @@ pub proof fn separation_undoes_merges(separated: History, never_merged: History,
     if separation.change.withdraws().has(item.id) { item.change is :merge(_, _) }
   }
 
-  require never_merged.edits == separated.edits.filter(
-    item => item != separation and not separation.change.withdraws().has(item.id)
-  )
+  require never_merged.edits == separated.edits.filter(item => is_spared(separation, item))
   claim if Tree.of(separated) returns after and Tree.of(never_merged) returns before {
     identical(after, before)
   }

@@ -2,8 +2,9 @@
 part proofs/undo
 
 import ./edits { Edit, EditId, Entry }
-import ./history { History, is_ranked, standing_in, stands }
+import ./history { History, is_ranked, standing_in }
 import ./meaning { accounts_for, has_to_wait, has_unique_ids, is_added }
+import ./removal { has_tie }
 import ./requests { Request, edit_for }
 import ./tree { Tree }
 

@@ -60,8 +60,20 @@ pub fn of_person(history: History, entry: Entry, field: Str) -> List<Value> {
 
 // Every value that the entry itself has been given, for any detail.
 pub fn of_entry(history: History, entry: Entry) -> List<Value> {
+  claim are_ranked(result)
+  claim every value in result { history.edits.has(value.source) and value.entry == entry }
+  claim every item in history.edits {
+    if item.change.assignment() is some(given) and given.entry == entry {
+      any value in result { value.source == item }
+    }
+  }
+
   var found = List<Value>()
-  for item in history.edits {
+  for at, item in history.edits {
+    invariant every value in found {
+      history.edits[..at].has(value.source) and value.entry == entry
+    }
+
     if item.change.assignment() is some(given) and given.entry == entry {
       found.push(Value { source: item, entry: given.entry, text: given.value })
     }

@@ -104,10 +104,7 @@ proof fn shown_value_is_open(
   field: Text,
   value: Value,
 ) {
-  require every item in history.edits {
-    if item.change is :add(_, _) | :set(_, _, _) { stands(history.edits, item) }
-  }
-
+  require withdraws_no_value(history.edits)
   require meaning.shows_entries(standing_in(history.edits), shown.people, shown.person_of)
   require meaning.shows_details(standing_in(history.edits), shown.people)
   require is_given(history.edits, field, value), shown.person_of.get(value.entry) == person
@@ -117,7 +114,9 @@ proof fn shown_value_is_open(
   }
 
   prove every other: Value {
-    is_given(history.edits, field, other) == is_given(standing_in(history.edits), field, other)
+    if shown.person_of.has(other.entry) {
+      is_given(history.edits, field, other) == is_given(standing_in(history.edits), field, other)
+    }
   }
 
   last_given_ranks_last(standing_in(history.edits), shown.people[person].entries, field, value)

@@ -101,3 +101,52 @@ proof fn only_merges_matter(
     }
   }
 }
+
+proof fn joined_entries_are_tied(held: [Edit], first: Entry, second: Entry) {
+  claim if first != second and are_joined(standing_in(held), first, second) {
+    has_tie(held, first) and has_tie(held, second)
+  }
+
+  if not has_tie(held, first) {
+    meaning.only_merges_join(standing_in(held), entry => if entry == first { 1 } else { 0 })
+  } else if not has_tie(held, second) {
+    meaning.only_merges_join(standing_in(held), entry => if entry == second { 1 } else { 0 })
+  }
+}
+
+// A separation leaves no removal of its entries, so neither is gone.
+proof fn separation_keeps_entries(
+  before: [Edit],
+  after: [Edit],
+  made: Edit,
+  first: Entry,
+  second: Entry,
+) {
+  require after == before + [made], made.change is :separate(_, _, _), has_unique_ids(before)
+  require parts(standing_in(before), made.change.withdraws(), first, second)
+  require cancels_removals_of(before, made.cancels(), first, second)
+  require is_added(standing_in(before), first), is_added(standing_in(before), second)
+  claim is_added(standing_in(after), first) and is_added(standing_in(after), second)
+  claim every item in standing_in(after) {
+    if item.change is :merge(_, _) {
+      without(standing_in(before), made.change.withdraws()).has(item)
+    }
+  }
+
+  prove after.has(made) and every item in before { after.has(item) }
+  prove every item in standing_in(after) {
+    if item.change is :merge(_, _) {
+      before.has(item)
+        and stands(before, item)
+        and standing_in(before).has(item)
+        and not made.change.withdraws().has(item.id)
+    }
+  }
+
+  prove not removal.has_removal(after, first) and not removal.has_removal(after, second)
+  prove every item in standing_in(before) {
+    if item.change is :add(entry, _) and (entry == first or entry == second) {
+      stands(after, item) and standing_in(after).has(item)
+    }
+  }
+}

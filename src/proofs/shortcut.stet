@@ -68,3 +68,24 @@ proof fn loops_come_back(items: [Edit], group: Set<Entry>, below: Set<Entry>, la
     loop_goes_below(items, group, below, last, merge, ring, ring.size)
   }
 }
+
+// No entry that a merge names is gone, so it's enough that each was added.
+proof fn no_merge_waits(held: [Edit], group: Set<Entry>) {
+  require cuts_no_merge(standing_in(held), group)
+  require every entry in group {
+    any item in held {
+      item.change is :add(added, _)
+        and added == entry
+        and every other in held { not other.change.withdraws().has(item.id) }
+    }
+  }
+
+  claim every item in standing_in(held) {
+    if item.change is :merge(a, _) and group.has(a) { not has_to_wait(standing_in(held), item) }
+  }
+
+  prove every entry in group { is_gone(held, entry) or is_added(standing_in(held), entry) }
+  prove every item in standing_in(held) {
+    if item.change is :merge(a, b) { not is_gone(held, a) and not is_gone(held, b) }
+  }
+}

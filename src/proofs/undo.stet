@@ -5,17 +5,38 @@ spec fn is_tree_of(held: [Edit], shown: Tree) -> Bool {
   accounts_for(standing_in(held), shown.in_effect, shown.set_aside, shown.waiting)
 }
 
-// An undo withdraws no entry, so the edits that it leaves wait just if they did before.
+// An undo withdraws no entry, and none that a link or a merge names is gone. So the links and
+// merges that it leaves wait just if they did before.
 proof fn undo_changes_no_wait(before: [Edit], after: [Edit]) {
   require is_undo(before, after)
   claim every item in standing_in(after) {
-    standing_in(before).has(item)
-      and has_to_wait(standing_in(before), item) == has_to_wait(standing_in(after), item)
+    if item.change is :link(_, _) | :merge(_, _) {
+      standing_in(before).has(item)
+        and has_to_wait(standing_in(before), item) == has_to_wait(standing_in(after), item)
+    }
   }
 
-  prove every item in standing_in(after) { standing_in(before).has(item) }
-  prove every item in standing_in(before) {
-    if item.change is :add(_, _) { stands(after, item) and standing_in(after).has(item) }
+  prove every item in before { after.has(item) }
+  prove every item in standing_in(after) {
+    if item.change is :link(a, b) | :merge(a, b) {
+      standing_in(before).has(item) and has_tie(after, a) and has_tie(after, b)
+    }
+  }
+
+  prove every entry: Entry {
+    if has_tie(after, entry) { has_tie(before, entry) }
+  }
+
+  prove every item: Edit {
+    if item.change is :add(entry, _) and has_tie(after, entry) {
+      standing_in(before).has(item) == standing_in(after).has(item)
+    }
+  }
+
+  prove every entry: Entry {
+    if has_tie(after, entry) {
+      is_added(standing_in(before), entry) == is_added(standing_in(after), entry)
+    }
   }
 }
 
@@ -27,6 +48,10 @@ proof fn each_edit_has_one_fate(held: [Edit], shown: Tree) {
       == (standing_in(held).has(item)
         and not has_to_wait(standing_in(held), item)
         and not shown.in_effect.has(item))
+  }
+
+  claim every item in held {
+    if sets_aside(shown, item.id) { item.change is :link(_, _) | :merge(_, _) }
   }
 }
 
