@@ -39,6 +39,7 @@ Ann's entry `tom` is `ann/tom` to everyone, and she can leave off the `ann/`.
 | `ann: choose tom born 1901` | Settles a dispute with one of its values |
 | `ann: link tom bo/may`, `ann: unlink tom bo/may` | Makes Tom a parent of May, or undoes that |
 | `ann: merge tom bo/thomas`, `ann: separate tom bo/thomas` | Makes two entries one person, or undoes that |
+| `ann: remove tom` | Removes an entry, once it's unlinked and separated. Its tag stays taken |
 | `ann: show`, `ann: log` | Prints her tree with what's set aside and why, or every edit with what became of it |
 | `ann: offline`, `ann: online` | Cuts her off, or reconnects her. She can edit either way |
 | `ann: crash`, `ann: restart` | Stops her node, or starts it from its disk |
@@ -64,6 +65,13 @@ and `log` marks each that differs from the one shown, as in `[born disputed by b
 one if several did. So a separation won't leave Ada with Granny's date. A plain `set` settles a dispute
 too, and stays with the entry that it named.
 
+A removed entry is gone from `show` and `disputes`, and `log` marks its values, as in
+`[removed by ann#4]`. But if Bo links or merges Tom, or sets one of his details, before he hears that
+Ann removed him, Tom stays on every copy, and `show` says why. Anyone can then remove him again.
+
+    Held back: ann#3 remove ann/tom
+      It would take away bo#1 set ann/tom born 1901
+
 ## How it decides
 - **Rank.** Edits are ordered by Lamport time, and then by their author's name, so an edit ranks
   after all that its author had seen. A copy works out its tree from its edits in that order.
@@ -74,6 +82,10 @@ too, and stays with the entry that it named.
   and a detail is disputed if its open values differ.
 - **Separating.** A separation withdraws merges, and the tree is then as if they'd never been made.
   A change to a merged person stays with the entry that it named.
+- **Removing.** A removal records which of the entry's values its author had. The entry is gone while
+  no link or merge names it, and each of its values is replaced by a removal or by a set on that entry.
+  So an unlink can let a held-back removal take effect. A separation has to give both entries back, so
+  it cancels the removals of them that its author had.
 - **Catching up.** A new edit is sent to every peer once. On each tick, a copy also tells one peer,
   in turn, how many edits it has from each author, and the peer sends the rest.
 
@@ -81,7 +93,8 @@ src/node.stet is where a copy's rules begin, and src/simulator.stet is the world
 
 ## What's proved
 The numbers are those of the rules in NOTES.md. Each proof covers the calls that return, so none
-rules out a panic. src/meaning.stet defines the words that the claims on a tree use.
+rules out a panic. src/meaning.stet defines the words that the claims on a tree use, and
+src/removal.stet defines when an entry is gone.
 
 1. Copies that hold the same edits have the same tree, with the same edits set aside for the same
    reasons, whatever order the edits arrived in.
@@ -90,11 +103,14 @@ rules out a panic. src/meaning.stet defines the words that the claims on a tree 
    set aside. One that's set aside comes with a real loop, made of itself and earlier edits that are
    in effect. The tree has just what the edits say: every entry that was added, as one person with
    those that merges in effect join it to, with the parents that links in effect give, and with the
-   last value of each detail among that person's own entries.
+   last value of each detail among that person's own entries. This leaves out canceled removals, and
+   entries that are gone, with their values and removals. No entry is gone while a link or a merge that
+   hasn't been withdrawn names it. These claims count a held-back removal as in effect, doing nothing.
 4. `separate` is never refused for two different entries that the copy has and that merges join. Its
    edit withdraws only merges, and none that could be spared. On its author's copy, the two entries
-   are then different people. On any copy that has it and the edits that its author had, the tree is
-   exactly what it would be without those merges. This supposes that no two edits have the same
+   are then both shown, as different people. It cancels just the removals of those two that the copy
+   had. On any copy that has it and the edits that its author had, the tree is exactly what it would
+   be without those merges and removals. This supposes that no two edits have the same
    number, and that nothing has withdrawn an `add`. It doesn't promise every link back: one that was
    unlinked meanwhile stays so, and one can be set aside by an earlier edit that the merge had blocked.
 5. A copy doesn't confirm or send a new edit until a save that holds it has succeeded. In the
@@ -105,7 +121,7 @@ rules out a panic. src/meaning.stet defines the words that the claims on a tree 
    the summary doesn't claim, and a copy keeps every edit that reaches it unless its save is cut off.
 7. `unlink` withdraws just the links, not yet withdrawn, from an entry of the parent to an entry of
    the child. If the two are one person, that's only the links that name exactly those entries, in
-   that order. If the copy has both entries, it's refused just when there's no such link.
+   that order. If the tree has both entries, it's refused just when there's no such link.
    Supposing that no two edits have the same number, `unlink a b` never withdraws a `link b a` of two
    different entries.
 8. From a copy's edits before and after its `unlink` or `separate`, the list of changes has just the
@@ -113,7 +129,8 @@ rules out a panic. src/meaning.stet defines the words that the claims on a tree 
    order of rank. This supposes that no two edits have the same number. Printing that list, for the
    right copy and only once the undo is confirmed, is only tested.
 9. Each value whose entry has arrived is the text that its person has in the tree, or is listed in one
-   of their disputes, or is replaced by a later edit that's on the same person. This supposes that
+   of their disputes, or is replaced by a later edit that's on the same person. If its entry is gone,
+   it's replaced by a removal of that entry or by a later set on it. This supposes that
    nothing has withdrawn an `add` or a `set`. A person's disputes have all the open values of each
    detail whose open values differ, and nothing else. A `set` or a `choose` replaces just the values
    of that detail that its author's copy had for that person, supposing that no two edits have the
@@ -121,21 +138,27 @@ rules out a panic. src/meaning.stet defines the words that the claims on a tree 
 10. Copies that hold the same edits have the same disputes in the same order, whatever order the edits
     arrived in. By 5, a restart loses none of those edits.
 11. `choose` only sets a value on an entry that an edit on that copy has already given it to, for that
-    detail. If the copy has the entry, it's refused just when the value isn't a disputed one, and
+    detail. If the tree has the entry, it's refused just when the value isn't a disputed one, and
     otherwise it takes the entry of the latest open value with that text. Which reason a refusal gives
     is only tested.
+12. On any copy, a removal makes no difference to which other entries are in the tree. On its author's
+    copy its own entry is then gone, supposing that no earlier separation cancels its number. It
+    replaces just the values that the copy had for that entry, supposing that no two edits have the
+    same number. That everyone else keeps the same details, disputes and links is only tested.
+13. `remove` is refused just when the copy lacks the entry, the entry is gone, or a link or a merge that
+    hasn't been withdrawn names it. Which reason it gives is only tested.
 
-`set` is refused just when the copy lacks the entry, or the detail's name is empty, `parent` or
-`child`. Which reason it gives is only tested.
+`set` is refused just when the copy lacks the entry, the entry is gone, or the detail's name is empty,
+`parent` or `child`. Which reason it gives is only tested.
 
 ## What's only tested
 - The order of rank, and reading which edits an unlink or a separation lists. The proofs take both
   from the code.
-- That a journal from before there were disputes still opens.
+- That a journal from before there were disputes, or removals, still opens.
 - Which of several merges in a chain `separate` prefers, and that `add`, `link` and `merge` are
-  refused only when they should be. Refusing a loop, `unlink`, what an undo prints, disputes, `choose`
-  and the tree itself are compared with a plain model of the rules, on random histories. The quick
-  test that clears a harmless link or merge is proved never to clear one that closes a loop.
+  refused only when they should be. Refusing a loop, `unlink`, what an undo prints, disputes, `choose`,
+  `remove` and the tree itself are compared with a plain model of the rules, on random histories. The
+  quick test that clears a harmless link or merge is proved never to clear one that closes a loop.
 - That a copy takes its peers in turn, and that every copy catches up once the network is mended.
 - That two relatives never share an edit's number, which rests on each node having its own name.
 - That the simulator hands each request and message to the right copy.
@@ -143,7 +166,8 @@ rules out a panic. src/meaning.stet defines the words that the claims on a tree 
   erased details.
 
 `check` looks at rules 1 to 6, 9 and 10 as it runs, and judges each tree with code of its own
-(src/inspection.stet). No real copy breaks a rule, so its tests give it ones that do.
+(src/inspection.stet). No real copy breaks a rule, so its tests give it ones that do. `invent` makes no
+removals, so `check` doesn't try them.
 
 Each request looks through all of a copy's edits, so a script's time grows with the square of its
 length. One that enters 3,000 people takes under a second, 10,000 about ten seconds, and 30,000
