@@ -176,12 +176,6 @@ pub proof fn withdrawn_edits_leave_no_trace(all: [Edit], rest: [Edit], undo: Edi
   require rest == all.filter(item => is_spared(undo, item))
   claim standing_in(all) == standing_in(rest)
 
-  prove every item in all {
-    if item.change is :remove(_) {
-      is_canceled(all, item) == (not rest.has(item) or is_canceled(rest, item))
-    }
-  }
-
   prove every entry: Entry { is_gone(all, entry) == is_gone(rest, entry) } by {
     prove removal.has_tie(all, entry) == removal.has_tie(rest, entry)
     removal.other_edits_change_no_fate(all, rest, entry)

@@ -83,12 +83,6 @@ pub proof fn removal_spares_other_entries(
     }
   }
 
-  prove every item: Edit {
-    if item.change is :add(entry, _) and entry == other {
-      standing_in(without.edits).has(item) == standing_in(with_it.edits).has(item)
-    }
-  }
-
   prove is_added(standing_in(without.edits), other) == is_added(standing_in(with_it.edits), other)
 }
 

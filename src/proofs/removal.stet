@@ -64,8 +64,6 @@ pub proof fn other_edits_change_no_fate(a: [Edit], b: [Edit], entry: Entry) {
   require every item: Edit { bears_on(a, item, entry) == bears_on(b, item, entry) }
   claim is_gone(a, entry) == is_gone(b, entry)
 
-  prove is_added(a, entry) == is_added(b, entry)
-  prove has_removal(a, entry) == has_removal(b, entry)
   prove every item: Edit {
     every field: Text {
       is_superseded(a, item, entry, field) == is_superseded(b, item, entry, field)

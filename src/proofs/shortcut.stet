@@ -85,7 +85,4 @@ proof fn no_merge_waits(held: [Edit], group: Set<Entry>) {
   }
 
   prove every entry in group { is_gone(held, entry) or is_added(standing_in(held), entry) }
-  prove every item in standing_in(held) {
-    if item.change is :merge(a, b) { not is_gone(held, a) and not is_gone(held, b) }
-  }
 }
