@@ -92,64 +92,68 @@ Ann removed him, Tom stays on every copy, and `show` says why. Anyone can then r
 src/node.stet is where a copy's rules begin, and src/simulator.stet is the world around them.
 
 ## What's proved
-The numbers are those of the rules in NOTES.md. Each proof covers the calls that return, so none
-rules out a panic. src/meaning.stet defines the words that the claims on a tree use, and
-src/removal.stet defines when an entry is gone.
+The numbers are those of the rules in NOTES.md. src/meaning.stet defines the words that the claims on
+a tree use, and src/removal.stet defines when an entry is gone. The proofs share these limits:
+- They cover the calls that return, so none rules out a panic.
+- They stop at the edits, trees and lists that a copy works out. Reading a script, printing, and which
+  reason a refusal gives are only tested.
+- Parts of 3, 4, 7, 8, 9 and 12 suppose that a copy's edits are well formed: no two have the same number,
+  only links and merges are withdrawn, and no removal is canceled before it's made. That this holds
+  for edits from peers is only tested.
+
+Within those limits:
 
 1. Copies that hold the same edits have the same tree, with the same edits set aside for the same
    reasons, whatever order the edits arrived in.
 2. In any tree, made from any edits, nobody is their own ancestor.
-3. Each edit that hasn't been withdrawn is in effect, waits for an entry that hasn't arrived, or is
-   set aside. One that's set aside comes with a real loop, made of itself and earlier edits that are
-   in effect. The tree has just what the edits say: every entry that was added, as one person with
-   those that merges in effect join it to, with the parents that links in effect give, and with the
-   last value of each detail among that person's own entries. This leaves out canceled removals, and
-   entries that are gone, with their values and removals. No entry is gone while a link or a merge that
-   hasn't been withdrawn names it. These claims count a held-back removal as in effect, doing nothing.
-4. `separate` is never refused for two different entries that the copy has and that merges join. Its
-   edit withdraws only merges, and none that could be spared. On its author's copy, the two entries
-   are then both shown, as different people. It cancels just the removals of those two that the copy
-   had. On any copy that has it and the edits that its author had, the tree is exactly what it would
-   be without those merges and removals. This supposes that no two edits have the same
-   number, and that nothing has withdrawn an `add`. It doesn't promise every link back: one that was
-   unlinked meanwhile stays so, and one can be set aside by an earlier edit that the merge had blocked.
-5. A copy doesn't confirm or send a new edit until a save that holds it has succeeded. In the
-   simulator, no crash, cut-off save or restart loses an edit that a copy has held or confirmed, and
-   a copy never confirms a new edit with the number of one of those. That's proved of the simulated
-   disk, which keeps what was written and loses only the end of a save.
-6. A copy's summary claims no edit that it lacks, the answer has every edit that the peer holds and
-   the summary doesn't claim, and a copy keeps every edit that reaches it unless its save is cut off.
-7. `unlink` withdraws just the links, not yet withdrawn, from an entry of the parent to an entry of
-   the child. If the two are one person, that's only the links that name exactly those entries, in
-   that order. If the tree has both entries, it's refused just when there's no such link.
-   Supposing that no two edits have the same number, `unlink a b` never withdraws a `link b a` of two
-   different entries.
-8. From a copy's edits before and after its `unlink` or `separate`, the list of changes has just the
-   edits that went from set aside to in effect or the other way, each once, marked the right way and in
-   order of rank. This supposes that no two edits have the same number. Printing that list, for the
-   right copy and only once the undo is confirmed, is only tested.
-9. Each value whose entry has arrived is the text that its person has in the tree, or is listed in one
-   of their disputes, or is replaced by a later edit that's on the same person. If its entry is gone,
-   it's replaced by a removal of that entry or by a later set on it. This supposes that
-   nothing has withdrawn an `add` or a `set`. A person's disputes have all the open values of each
-   detail whose open values differ, and nothing else. A `set` or a `choose` replaces just the values
-   of that detail that its author's copy had for that person, supposing that no two edits have the
-   same number. Printing the disputes, and the order of them and their values, are only tested.
+3. A link or a merge that hasn't been withdrawn is in effect, waits for an entry that hasn't arrived, or
+   is set aside. One that's set aside comes with a real loop, made of itself and earlier edits that are
+   in effect.
+
+   The tree has every entry that was added and isn't gone. Its people and their parents are just what
+   the merges and links in effect make them, and each detail has the last value that was given to any
+   of that person's entries. No entry is gone while a link or a merge that hasn't been withdrawn names it.
+4. `separate` is never refused for two different entries that the copy has and that merges join. It
+   withdraws only the merges that it has to, and cancels just the removals of those two entries that
+   the copy had. Its author then sees both entries, as different people. On any copy that has the
+   separation and all that its author had, the tree is as if those merges and removals had never been made.
+
+   That isn't always the tree from before the merge. A link that was unlinked meanwhile stays so, and an
+   edit that the merge had blocked can come back and set a link aside. A merge that the author hadn't seen
+   can still join the two again, and a removal that they hadn't seen can still take one away.
+5. A copy doesn't confirm or send a new edit until it has saved it. In the simulator, no crash, cut-off
+   save or restart loses an edit that a copy has held or confirmed, and the copy never confirms another
+   with the same number. That's proved of the simulated disk, which loses only the end of a save.
+6. A copy never tells a peer that it has an edit that it lacks. The peer answers with every edit it
+   has that the copy lacks, and the copy keeps each one that reaches it, unless its save is cut off.
+   That every copy gets every edit in the end is only tested.
+7. `unlink` withdraws just the remaining links from any entry of the parent to any entry of the child.
+   If the two are one person, it withdraws just those that name exactly those entries, in that order.
+   If the tree has both entries, it's refused just when there's no such link. `unlink a b` never
+   withdraws a `link b a` of two different entries.
+8. The list of what an `unlink` or a `separate` changed has just the edits that went from set aside to
+   in effect, or the other way. Each is there once, marked the right way and in order of rank. The list
+   leaves out removals, so it doesn't tell you if an `unlink` has let one take an entry away. That it's
+   made from the right copy's edits, and only once the undo is confirmed, is only tested.
+9. Once its entry has arrived, each value is shown, or is listed in a dispute, or is replaced by a later
+   edit on the same person. If its entry is gone, a removal of that entry or a later set on it replaces it.
+   A `set` or a `choose` replaces just the values of that detail that its author's copy had for that person.
+   A dispute lists all the values of its detail that nothing replaces, and there's one just when those
+   differ. Which order disputes and their values come in is only tested.
 10. Copies that hold the same edits have the same disputes in the same order, whatever order the edits
     arrived in. By 5, a restart loses none of those edits.
-11. `choose` only sets a value on an entry that an edit on that copy has already given it to, for that
-    detail. If the tree has the entry, it's refused just when the value isn't a disputed one, and
-    otherwise it takes the entry of the latest open value with that text. Which reason a refusal gives
-    is only tested.
-12. On any copy, a removal makes no difference to which other entries are in the tree. On its author's
-    copy its own entry is then gone, supposing that no earlier separation cancels its number. It
-    replaces just the values that the copy had for that entry, supposing that no two edits have the
-    same number. That everyone else keeps the same details, disputes and links is only tested.
+11. `choose` only gives an entry a value that it already had for that detail. If the tree has the entry
+    that you name, it's refused just when the value isn't a disputed one. If several of the disputed
+    values are that same text, it takes the entry of the latest.
+12. On any copy, a removal makes no difference to which other entries are in the tree. It replaces just
+    the values that its author's copy had for that entry, and the entry is then gone from that copy. It
+    may not stay gone: an edit that the author hadn't seen can hold the removal back or cancel it.
+    That everyone else keeps the same details, disputes and links is only tested.
 13. `remove` is refused just when the copy lacks the entry, the entry is gone, or a link or a merge that
-    hasn't been withdrawn names it. Which reason it gives is only tested.
+    hasn't been withdrawn names it.
 
 `set` is refused just when the copy lacks the entry, the entry is gone, or the detail's name is empty,
-`parent` or `child`. Which reason it gives is only tested.
+`parent` or `child`.
 
 ## What's only tested
 - The order of rank, and reading which edits an unlink or a separation lists. The proofs take both
@@ -161,7 +165,8 @@ src/removal.stet defines when an entry is gone.
   quick test that clears a harmless link or merge is proved never to clear one that closes a loop.
 - That a copy takes its peers in turn, and that every copy catches up once the network is mended.
 - That two relatives never share an edit's number, which rests on each node having its own name.
-- That the simulator hands each request and message to the right copy.
+- That the simulator hands each request and message to the right copy, and that the copy saves the
+  very edit that was worked out for the request, with what it replaces or cancels.
 - Scripts, `settle`, the simulated network and all that's printed, including that `show` leaves out
   erased details.
 
