@@ -1266,3 +1266,255 @@ test "a separation gives back an entry whose removal the merge held back" with s
     expect run_command("run", input: input) == CommandResult { stdout }
   })
 }
+
+test "correcting a link keeps an entry whose removal the link held back" with scenarios {
+  input = """
+    relatives ann bo
+    ann: add tom Tom
+    ann: set tom born 1901
+    ann: add may May
+    ann: add mary Mary
+    settle
+    ann: remove tom
+    bo: link ann/tom ann/may
+    settle
+    bo: unlink ann/tom ann/may
+    bo: crash
+    bo: restart
+    bo: link ann/tom ann/mary
+    settle
+    ann: show
+    ann: log
+    """
+  stdout = """
+    ann#1 add ann/tom Tom
+    ann#2 set ann/tom born 1901
+    ann#3 add ann/may May
+    ann#4 add ann/mary Mary
+    Settled after 1 tick: ann, bo.
+    ann#5 remove ann/tom
+    bo#1 link ann/tom ann/may
+    Settled after 1 tick: ann, bo.
+    bo#2 unlink ann/tom ann/may, withdrawing bo#1
+      Now canceled: ann#5 remove ann/tom
+    bo#3 link ann/tom ann/mary
+    Settled after 1 tick: ann, bo.
+    ann's tree, from 8 edits:
+      Tom (ann/tom)
+        born: 1901
+        child: Mary (ann/mary)
+      May (ann/may)
+      Mary (ann/mary)
+        parent: Tom (ann/tom)
+    ann's log:
+      ann#1 add ann/tom Tom
+      ann#2 set ann/tom born 1901
+      ann#3 add ann/may May
+      ann#4 add ann/mary Mary
+      ann#5 remove ann/tom [canceled by bo#2]
+      bo#1 link ann/tom ann/may [withdrawn by bo#2]
+      bo#2 unlink ann/tom ann/may, withdrawing bo#1
+      bo#3 link ann/tom ann/mary
+
+    """
+  with_tool(() => {
+    expect run_command("run", input: input) == CommandResult { stdout }
+  })
+}
+
+test "an unlink cancels the removals of both entries, even if another link would hold them back"
+    with scenarios {
+  input = """
+    relatives ann bo
+    ann: add tom Tom
+    ann: add may May
+    ann: add sue Sue
+    settle
+    ann: remove may
+    ann: remove sue
+    ann: remove tom
+    bo: link ann/tom ann/may
+    bo: link ann/tom ann/sue
+    settle
+    ann: unlink tom may
+    ann: show
+    ann: unlink tom sue
+    ann: remove tom
+    settle
+    bo: show
+    bo: log
+    """
+  stdout = """
+    ann#1 add ann/tom Tom
+    ann#2 add ann/may May
+    ann#3 add ann/sue Sue
+    Settled after 1 tick: ann, bo.
+    ann#4 remove ann/may
+    ann#5 remove ann/sue
+    ann#6 remove ann/tom
+    bo#1 link ann/tom ann/may
+    bo#2 link ann/tom ann/sue
+    Settled after 1 tick: ann, bo.
+    ann#7 unlink ann/tom ann/may, withdrawing bo#1
+      Now canceled: ann#4 remove ann/may
+      Now canceled: ann#6 remove ann/tom
+    ann's tree, from 9 edits:
+      Tom (ann/tom)
+        child: Sue (ann/sue)
+      May (ann/may)
+      Sue (ann/sue)
+        parent: Tom (ann/tom)
+      Held back: ann#5 remove ann/sue
+        It would take away bo#2 link ann/tom ann/sue
+    ann#8 unlink ann/tom ann/sue, withdrawing bo#2
+      Now canceled: ann#5 remove ann/sue
+    ann#9 remove ann/tom
+    Settled after 1 tick: ann, bo.
+    bo's tree, from 11 edits:
+      May (ann/may)
+      Sue (ann/sue)
+    bo's log:
+      ann#1 add ann/tom Tom [removed by ann#9]
+      ann#2 add ann/may May
+      ann#3 add ann/sue Sue
+      ann#4 remove ann/may [canceled by ann#7]
+      bo#1 link ann/tom ann/may [withdrawn by ann#7]
+      ann#5 remove ann/sue [canceled by ann#8]
+      bo#2 link ann/tom ann/sue [withdrawn by ann#8]
+      ann#6 remove ann/tom [canceled by ann#7]
+      ann#7 unlink ann/tom ann/may, withdrawing bo#1
+      ann#8 unlink ann/tom ann/sue, withdrawing bo#2
+      ann#9 remove ann/tom
+
+    """
+  with_tool(() => {
+    expect run_command("run", input: input) == CommandResult { stdout }
+  })
+}
+
+test "an unlink cancels removals of the entries that its links name, and a separation says so too"
+    with scenarios {
+  input = """
+    relatives ann bo
+    ann: add tom Tom
+    ann: add thomas Tom
+    ann: add may May
+    settle
+    ann: remove tom
+    ann: remove thomas
+    bo: link ann/thomas ann/may
+    bo: merge ann/tom ann/thomas
+    settle
+    bo: unlink ann/tom ann/may
+    bo: show
+    bo: separate ann/tom ann/thomas
+    bo: show
+    """
+  stdout = """
+    ann#1 add ann/tom Tom
+    ann#2 add ann/thomas Tom
+    ann#3 add ann/may May
+    Settled after 1 tick: ann, bo.
+    ann#4 remove ann/tom
+    ann#5 remove ann/thomas
+    bo#1 link ann/thomas ann/may
+    bo#2 merge ann/tom ann/thomas
+    Settled after 1 tick: ann, bo.
+    bo#3 unlink ann/tom ann/may, withdrawing bo#1
+      Now canceled: ann#5 remove ann/thomas
+    bo's tree, from 8 edits:
+      Tom (ann/tom = ann/thomas)
+      May (ann/may)
+      Held back: ann#4 remove ann/tom
+        It would take away bo#2 merge ann/tom ann/thomas
+    bo#4 separate ann/tom ann/thomas, withdrawing bo#2
+      Now canceled: ann#4 remove ann/tom
+    bo's tree, from 9 edits:
+      Tom (ann/tom)
+      Tom (ann/thomas)
+      May (ann/may)
+
+    """
+  with_tool(() => {
+    expect run_command("run", input: input) == CommandResult { stdout }
+  })
+}
+
+test "an unlink doesn't cancel a removal that its author hadn't seen" with scenarios {
+  input = """
+    relatives ann bo
+    ann: add tom Tom
+    ann: add may May
+    settle
+    ann: remove tom
+    bo: link ann/tom ann/may
+    bo: unlink ann/tom ann/may
+    settle
+    bo: show
+    bo: log
+    """
+  stdout = """
+    ann#1 add ann/tom Tom
+    ann#2 add ann/may May
+    Settled after 1 tick: ann, bo.
+    ann#3 remove ann/tom
+    bo#1 link ann/tom ann/may
+    bo#2 unlink ann/tom ann/may, withdrawing bo#1
+    Settled after 1 tick: ann, bo.
+    bo's tree, from 5 edits:
+      May (ann/may)
+    bo's log:
+      ann#1 add ann/tom Tom [removed by ann#3]
+      ann#2 add ann/may May
+      ann#3 remove ann/tom
+      bo#1 link ann/tom ann/may [withdrawn by bo#2]
+      bo#2 unlink ann/tom ann/may, withdrawing bo#1
+
+    """
+  with_tool(() => {
+    expect run_command("run", input: input) == CommandResult { stdout }
+  })
+}
+
+test "a confirmation lists what it cancels after what it brings back" with scenarios {
+  input = """
+    relatives ann bo
+    ann: add tom Tom
+    ann: add may May
+    ann: add sue Sue
+    settle
+    ann: link may sue
+    ann: remove tom
+    bo: link ann/tom ann/may
+    bo: link ann/sue ann/tom
+    settle
+    bo: unlink ann/tom ann/may
+    bo: show
+    """
+  stdout = """
+    ann#1 add ann/tom Tom
+    ann#2 add ann/may May
+    ann#3 add ann/sue Sue
+    Settled after 1 tick: ann, bo.
+    ann#4 link ann/may ann/sue
+    ann#5 remove ann/tom
+    bo#1 link ann/tom ann/may
+    bo#2 link ann/sue ann/tom
+    Settled after 1 tick: ann, bo.
+    bo#3 unlink ann/tom ann/may, withdrawing bo#1
+      Now in effect: bo#2 link ann/sue ann/tom
+      Now canceled: ann#5 remove ann/tom
+    bo's tree, from 8 edits:
+      Tom (ann/tom)
+        parent: Sue (ann/sue)
+      May (ann/may)
+        child: Sue (ann/sue)
+      Sue (ann/sue)
+        parent: May (ann/may)
+        child: Tom (ann/tom)
+
+    """
+  with_tool(() => {
+    expect run_command("run", input: input) == CommandResult { stdout }
+  })
+}
