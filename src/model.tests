@@ -643,6 +643,49 @@ test "a separation takes no entry out of the tree, whatever removals were held b
   }
 }
 
+// Each edit that Dee could make next by a request that names this entry first, other than `remove`.
+fn next_edits(history: History, entry: Text) -> List<Edit> {
+  var asked: List<Request> = [:add("x", "x"), :set(entry, "name", "x"), :set(entry, "born", "")]
+  for text in ["", "1", "2", "x", "y"] {
+    asked.extend([:choose(entry, "name", text), :choose(entry, "born", text)])
+  }
+
+  for other in all_entries {
+    asked.extend([:link(entry, other), :merge(entry, other)])
+    asked.extend([:unlink(entry, other), :separate(entry, other)])
+  }
+
+  asked.filter_map(request => some(edit_for(history, "dee", request)) catch _ { none })
+}
+
+test "no request but remove takes an entry out of its author's tree" (seed: Int) {
+  history = tangle(seed, any_tidying).histories[seed.floor_mod(4)]
+  before = Tree.of(history).person_of.keys()
+  for made in all_entries.flat_map(entry => next_edits(history, entry)) {
+    after = Tree.of(history_of(history.edits + [made])).person_of
+    expect before.filter(entry => not after.has(entry)) == []
+  }
+}
+
+test "a confirmation ends with just the removals that its edit canceled, in order" (seed: Int) {
+  history = tangle(seed, any_tidying).histories[seed.floor_mod(4)]
+  old_log = report.log_lines(history)
+  for made in all_entries.flat_map(entry => next_edits(history, entry)) {
+    after = history_of(history.edits + [made])
+    new_log = report.log_lines(after)
+    var expected = List<Text>()
+    for at, item in history.edits {
+      if new_log[at].contains("[canceled by") and not old_log[at].contains("[canceled by") {
+        expected.push("  Now canceled: {report.edit_text(item)}")
+      }
+    }
+
+    told = report.confirmation_lines(after, made)
+    expect told.last_items(expected.size) == expected
+    expect told.count(line => line.contains("Now canceled")) == expected.size
+  }
+}
+
 test "the generated removals take effect, wait, are canceled, and are held back in each way" {
   histories = List.filled_by(30, seed => tangle(seed, any_tidying)).flat_map(each => each.histories)
   lines = histories.flat_map(history => report.tree_lines(history) + report.log_lines(history))

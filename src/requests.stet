@@ -271,6 +271,22 @@ pub proof fn remove_takes_entry(before: History, after: History, made: Edit, ent
   prove is_gone(after.edits, entry)
 }
 
+// No other request takes an entry out of its author's tree.
+pub proof fn only_remove_takes_entry(
+  before: History,
+  after: History,
+  request: Request,
+  made: Edit,
+  entry: Entry,
+) {
+  require request is not :remove(_), has_unique_ids(before.edits)
+  require edit_for(before, made.id.author, request) returns answer and answer == made
+  require after.edits == before.edits + [made]
+  claim if Tree.of(before) returns was and Tree.of(after) returns now {
+    if was.person_of.has(entry) { now.person_of.has(entry) }
+  }
+}
+
 // `unlink` withdraws all the links that it names, and nothing else.
 pub proof fn unlink_withdraws_named_links(
   history: History,
