@@ -1,12 +1,7 @@
 # Notes
 
 ## Open questions
-- Should a removal win over an edit that its author hadn't seen? The ticket has the entry gone on every
-  copy. But if Bo sets a detail of Tom, or links or merges him, while Ann removes him, that would break
-  rule 9 or rule 3. So there the rules win: the removal is held back, and Tom stays.
-- Should a held-back removal take effect once the link or the merge is withdrawn? After an `unlink` it
-  does. But by rule 4 a separation gives both entries back, so it cancels the removals of those two
-  that its author had, and it takes another `remove` to be rid of the entry.
+None.
 
 ## Rules that must always hold
 1. If we hold the same edits, we see the same tree, whatever order they reached us in.
@@ -27,6 +22,8 @@
 12. `remove` takes away no entry but the one that I named.
 13. My copy never confirms a `remove` while it has a link or a merge of that entry that hasn't been
     withdrawn.
+14. No request of mine takes an entry out of my tree, except `remove`.
+15. When my edit is confirmed, I'm told of every removal that it canceled, and of no other.
 
 ## Other rules that a user would notice
 - A link or a merge that closes a loop on its author's own copy is refused, and makes no edit.
@@ -67,8 +64,10 @@
   neither a removal nor a `set` or a `choose` on that same entry replaces.
 - While its removal is held back, an entry keeps its name and details, and can be named in any request,
   including another `remove`. `show` and `log` name the latest edit that keeps it.
-- A canceled removal counts for nothing. One that the separator hadn't seen isn't canceled.
-- An undo doesn't list a removal that it cancels or lets take effect. `log` shows both.
+- A canceled removal counts for nothing. No edit cancels one that its author hadn't seen.
+- An edit doesn't cancel a removal that was already canceled on its author's copy. So a copy that lacks
+  the edit that did cancel it still counts that removal, until the edit arrives.
+- An `unlink` that was saved before it could cancel removals cancels none.
 - A request that names a removed entry is refused just where one for an unknown entry would be, and so
   is an `add` of its tag.
 - If several relatives remove an entry, `log` says that it was removed by the one that ranks last.

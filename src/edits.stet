@@ -70,11 +70,12 @@ pub fn Change.assignment(self) -> Assignment? {
 
 // The values of a detail that a set's author had for that person, or all that a removal's author
 // had for that entry. Listing them all would make each correction longer than the last, so most are
-// given by `up_to`.
+// given by `up_to`. It also has the removals that an edit cancels.
 pub data Seen {
-  entries: List<Entry> = [],  // The values were on these entries.
-  up_to: List<EditId> = [],   // The author had each of these edits, and all with lower numbers.
-  others: List<EditId> = [],  // The values that `up_to` leaves out.
+  entries: List<Entry> = [],    // The values were on these entries.
+  up_to: List<EditId> = [],     // The author had each of these edits, and all with lower numbers.
+  others: List<EditId> = [],    // The values that `up_to` leaves out.
+  removals: List<EditId> = [],  // Read these by `Edit.cancels`.
 }
 
 pub fn Seen.has(self, entry: Str, id: EditId) -> Bool {
@@ -86,7 +87,7 @@ pub data Edit {
   id: EditId,
   time: Int,  // A Lamport clock: it's above the time of every edit that the author held.
   change: Change,
-  replaces: Frozen<Seen>? = none,  // For a set or a removal. See `cancels` for a separation.
+  replaces: Frozen<Seen>? = none,  // This is none if it replaces and cancels nothing.
   is_choice: Bool = false,  // A `choose` makes a set, which differs only in how it's printed.
 }
 
@@ -98,9 +99,16 @@ pub fn Edit.has_seen(self, entry: Str, id: EditId) -> Bool {
   @replaces is some(seen) and seen.has(entry, id)
 }
 
-// The removals that a separation cancels, so that it can give both of its entries back.
+// The removals that the edit cancels. It lists them, so that it can't cancel one that its author
+// hadn't seen.
 pub fn Edit.cancels(self) -> [EditId] {
-  if @change is :separate(_, _, _) and @replaces is some(seen) { seen.others } else { [] }
+  seen = @replaces else return []
+  match @change {
+    // A separation that was saved before there was `removals` lists them in `others`.
+    :separate(_, _, _) if seen.removals.is_empty() => seen.others
+    :separate(_, _, _) | :unlink(_, _, _) => seen.removals
+    :add(_, _) | :set(_, _, _) | :link(_, _) | :merge(_, _) | :remove(_) => []
+  }
 }
 
 // Orders all edits in the same way on every copy, with no need for real clocks.

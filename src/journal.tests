@@ -46,3 +46,17 @@ test "a journal from before there were removals still opens" {
     and item.is_choice
     and item.has_seen("a", id("ann", 2))
 }
+
+test "in a journal from when only separations canceled removals, only they do" {
+  // Bo had Ann's removals of a and b. He chose for a, set and unlinked b, and separated a.
+  saved = codec.from_hex(
+    "00000041855724d85d2073e89ad8c60182b4162cf50342626fc324c14161446e616d65414183abc857eaabed"
+      + "60a202b4162cf501446772616e03446772616e62416141630700000023855724d85d2073e89ad8c60082b416"
+      + "2cf50442626fc324c1416244626f726e4131e00800000028855724d85d2073e89ad8c60082b4162cf5054262"
+      + "6fc3b46441624164a102b4162cf50242626fe0090000003b855724d85d2073e89ad8c60082b4162cf5064262"
+      + "6fc3733e41614163a102b4162cf50142626f83abc857eaabed60a102b4162cf50143616e6e600a"
+  ) else panic("not hex")
+  [choice, set, unlink, separation] = decode(saved).edits else panic("four edits were saved")
+  expect [choice, set, unlink].all(item => item.cancels().is_empty())
+  expect separation.cancels() == [id("ann", 1)]
+}

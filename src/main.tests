@@ -1178,6 +1178,7 @@ test "show and log say what holds a removal back" with scenarios {
     bo: link ann/tom ann/may
     settle
     ann: show
+    ann: log
     ann: remove tom
     ann: unlink tom may
     ann: log
@@ -1200,13 +1201,20 @@ test "show and log say what holds a removal back" with scenarios {
         parent: Tom (ann/tom)
       Held back: ann#3 remove ann/tom
         It would take away bo#2 link ann/tom ann/may
-    ann's copy refuses:
-      ann/tom still has a link or a merge.
-    ann#4 unlink ann/tom ann/may, withdrawing bo#2
     ann's log:
       ann#1 add ann/tom Tom
       ann#2 add ann/may May
-      ann#3 remove ann/tom [held back by bo#1]
+      ann#3 remove ann/tom [held back by bo#2]
+      bo#1 set ann/tom born 1901
+      bo#2 link ann/tom ann/may
+    ann's copy refuses:
+      ann/tom still has a link or a merge.
+    ann#4 unlink ann/tom ann/may, withdrawing bo#2
+      Now canceled: ann#3 remove ann/tom
+    ann's log:
+      ann#1 add ann/tom Tom
+      ann#2 add ann/may May
+      ann#3 remove ann/tom [canceled by ann#4]
       bo#1 set ann/tom born 1901
       bo#2 link ann/tom ann/may [withdrawn by ann#4]
       ann#4 unlink ann/tom ann/may, withdrawing bo#2
@@ -1246,6 +1254,7 @@ test "a separation gives back an entry whose removal the merge held back" with s
     bo#2 merge bo/tom ann/tom
     Settled after 1 tick: ann, bo.
     bo#3 separate bo/tom ann/tom, withdrawing bo#2
+      Now canceled: ann#3 remove ann/tom
     Settled after 1 tick: ann, bo.
     ann's tree, from 6 edits:
       Tom (ann/tom)

@@ -555,13 +555,32 @@ fn is_tied(held: [Edit], entry: Text) -> Bool {
   })
 }
 
-// Whether the edit is a removal, and someone who had it has separated its entry.
+// Whether the edit is a removal, and someone who had it, not yet canceled, has separated its entry
+// or withdrawn one of its links.
 fn Tangle.is_canceled(self, held: [Edit], item: Edit) -> Bool {
-  item.change is :remove(entry) and held.any(undo => {
-    undo.change is :separate(a, b, _)
-      and (a == entry or b == entry)
-      and @made_from[undo.id].has(item)
+  item.change is :remove(entry) and held.any(later => {
+    had = @made_from[later.id]
+    is_kept = match later.change {
+      :separate(a, b, _) => a == entry or b == entry
+      :unlink(_, _, ids) => had.any(link => {
+        ids.has(link.id) and link.change is :link(a, b) and (a == entry or b == entry)
+      })
+      else => false
+    }
+
+    is_kept and had.has(item) and not @is_canceled(had, item)
   })
+}
+
+test "every copy marks just the model's canceled removals, whichever edits it's missing" (
+  seed: Int,
+) {
+  tangled = tangle(seed, any_tidying)
+  for history in tangled.histories {
+    for at, line in report.log_lines(history) {
+      expect line.contains("[canceled by") == tangled.is_canceled(history.edits, history.edits[at])
+    }
+  }
 }
 
 // The entries that a removal names, and that can go without a link, a merge or a value being lost

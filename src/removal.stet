@@ -3,7 +3,7 @@
 part proofs/removal
 
 import ./edits { Edit, EditId, Entry, ranks_before }
-import ./history { History, standing_in, stands }
+import ./history { History, is_ranked, standing_in, stands }
 import ./meaning { is_added }
 import ./tree { Tree }
 
@@ -100,7 +100,7 @@ pub proof fn tied_entries_are_shown(history: History, added: Edit, entry: Entry)
   }
 }
 
-// For each removal that has been canceled, a separation that canceled it.
+// For each removal that has been canceled, an edit that canceled it.
 pub fn cancellations(history: History) -> Map<EditId, EditId> {
   claim every id: EditId {
     result.has(id) == any item in history.edits { item.cancels().has(id) }
@@ -120,6 +120,17 @@ pub fn cancellations(history: History) -> Map<EditId, EditId> {
   }
 
   found
+}
+
+// The removals that one edit cancels, in order of rank.
+pub fn canceled_by(history: History, made: Edit) -> List<Edit> {
+  claim is_ranked(result)
+  claim every item: Edit {
+    result.has(item) == (history.edits.has(item) and is_canceled([made], item))
+  }
+
+  if made.cancels().is_empty() { return [] }
+  history.edits.filter(item => item.change is :remove(_) and made.cancels().has(item.id))
 }
 
 // The removals that haven't been canceled, of the entries that pass the test.

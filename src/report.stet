@@ -159,11 +159,16 @@ pub fn log_lines(history: History) -> List<Text> {
 
 // `history` is that of the copy that has just made the edit.
 pub fn confirmation_lines(history: History, made: Edit) -> List<Text> {
-  if made.change.withdraws().is_empty() { return [edit_text(made)] }
-  [edit_text(made)] + indented(undo.reversals(history.before(made), history).map(reversal => {
-    state = if reversal.is_now_set_aside { "set aside" } else { "in effect" }
-    "Now {state}: {edit_text(reversal.item)}"
-  }))
+  var effects = List<Text>()
+  if not made.change.withdraws().is_empty() {
+    for reversal in undo.reversals(history.before(made), history) {
+      state = if reversal.is_now_set_aside { "set aside" } else { "in effect" }
+      effects.push("Now {state}: {edit_text(reversal.item)}")
+    }
+  }
+
+  for item in removal.canceled_by(history, made) { effects.push("Now canceled: {edit_text(item)}") }
+  [edit_text(made)] + indented(effects)
 }
 
 pub fn edit_text(item: Edit) -> Text { "{item.id} {change_text(item)}" }

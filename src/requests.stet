@@ -66,15 +66,26 @@ spec fn can_separate(held: [Edit], first: Entry, second: Entry) -> Bool {
     and are_joined(standing_in(held), first, second)
 }
 
-// Whether these are the ids of just those removals of the two entries that aren't yet canceled.
-spec fn cancels_removals_of(held: [Edit], ids: [EditId], first: Entry, second: Entry) -> Bool {
+// Whether these are the ids of just those removals that aren't yet canceled, of the entries that
+// the change keeps.
+spec fn are_canceled_by(held: [Edit], ids: [EditId], change: Change) -> Bool {
   every id: EditId {
     ids.has(id) == any item in held {
       item.id == id
         and item.change is :remove(entry)
-        and (entry == first or entry == second)
+        and keeps(held, change, entry)
         and not removal.is_canceled(held, item)
     }
+  }
+}
+
+spec fn keeps(held: [Edit], change: Change, entry: Entry) -> Bool {
+  match change {
+    :separate(first, second, _) => entry == first or entry == second
+    :unlink(_, _, links) => any item in held {
+      links.has(item.id) and item.change is :link(a, b) and (a == entry or b == entry)
+    }
+    else => false
   }
 }
 
@@ -167,8 +178,8 @@ pub fn edit_for(history: History, author: Relative, request: Request) -> Edit {
       }
   }
 
-  claim if succeeds and request is :separate(first, second) {
-    cancels_removals_of(history.edits, result.cancels(), first, second)
+  claim if succeeds {
+    are_canceled_by(history.edits, result.cancels(), result.change)
   }
 
   had = match request {
@@ -188,11 +199,7 @@ pub fn edit_for(history: History, author: Relative, request: Request) -> Edit {
 
   var made = history.next_edit(author, change_for(history, author, request, had))
   made.is_choice = request is :choose(_, _, _)
-  made.replaces = if request is :separate(first, second) {
-    removals_to_cancel(history, first, second)
-  } else {
-    values.seen(history, had)
-  }
+  made.replaces = with_removals(values.seen(history, had), removals_to_cancel(history, made.change))
 
   if may_close_loop(history, made) {
     var trial = history
@@ -284,6 +291,33 @@ pub proof fn only_remove_takes_entry(
   require after.edits == before.edits + [made]
   claim if Tree.of(before) returns was and Tree.of(after) returns now {
     if was.person_of.has(entry) { now.person_of.has(entry) }
+  }
+
+  if Tree.of(before) returns was and was.person_of.has(entry) {
+    if request is :unlink(parent, child) {
+      unlink_withdraws_named_links(before, made.id.author, parent, child)
+    }
+
+    entry_stays(before.edits, after.edits, made, entry)
+  }
+}
+
+// A confirmation lists the removals that are canceled now and weren't before, and no others.
+pub proof fn cancellations_are_listed(
+  before: History,
+  after: History,
+  request: Request,
+  made: Edit,
+) {
+  require edit_for(before, made.id.author, request) returns answer and answer == made
+  require after.edits == before.edits + [made]
+  claim if removal.canceled_by(after, made) returns listed {
+    every item: Edit {
+      listed.has(item)
+        == (before.edits.has(item)
+          and removal.is_canceled(after.edits, item)
+          and not removal.is_canceled(before.edits, item))
+    }
   }
 }
 
@@ -538,18 +572,30 @@ fn merges_between(history: History, first: Entry, second: Entry) -> List<EditId>
   picked
 }
 
-// A removal that a merge holds back would otherwise take its entry as soon as it's separated.
-fn removals_to_cancel(history: History, first: Entry, second: Entry) -> Frozen<Seen>? {
-  claim cancels_removals_of(
-    history.edits,
-    if result is some(seen) { seen.others } else { [] },
-    first,
-    second,
-  )
+// A removal that a link or a merge holds back would otherwise take its entry once that's withdrawn.
+fn removals_to_cancel(history: History, change: Change) -> List<EditId> {
+  claim are_canceled_by(history.edits, result, change)
 
-  found = removal.of_entries(history, entry => entry == first or entry == second)
-  if found.is_empty() { return none }
-  Frozen.of(Seen { others: found.map(item => item.id) })
+  found = match change {
+    :separate(first, second, _) =>
+      removal.of_entries(history, entry => entry == first or entry == second)
+    :unlink(_, _, ids) => {
+      links = history.edits.filter(item => ids.has(item.id))
+      removal.of_entries(history, entry => {
+        links.any(item => item.change is :link(a, b) and (a == entry or b == entry))
+      })
+    }
+    :add(_, _) | :set(_, _, _) | :link(_, _) | :merge(_, _) | :remove(_) => []
+  }
+
+  found.map(item => item.id)
+}
+
+fn with_removals(seen: Frozen<Seen>?, removals: List<EditId>) -> Frozen<Seen>? {
+  if removals.is_empty() { return seen }
+  Frozen.of(
+    if seen is some(record) { Seen { ..record.value, removals } } else { Seen { removals } }
+  )
 }
 
 // Goes through the merges in order, and picks each one that would make the two entries one person.

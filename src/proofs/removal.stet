@@ -72,3 +72,20 @@ pub proof fn other_edits_change_no_fate(a: [Edit], b: [Edit], entry: Entry) {
 
   prove has_no_value_left(a, entry) == has_no_value_left(b, entry)
 }
+
+// Only a removal can replace the last value that keeps an entry, since a set gives one of its own.
+pub proof fn untied_entry_stays(before: [Edit], after: [Edit], made: Edit, entry: Entry) {
+  require after == before + [made], made.change is not :remove(_)
+  require every item in before { ranks_before(item, made) }
+  require is_present(before, entry), not has_tie(before, entry)
+  claim not is_gone(after, entry)
+
+  prove after.has(made) and every item in before { after.has(item) }
+
+  if made.change.assignment() is some(given) and given.entry == entry {
+    prove not is_superseded(after, made, entry, given.field)
+  } else {
+    prove if has_removal(after, entry) { has_removal(before, entry) }
+    prove if has_no_value_left(after, entry) { has_no_value_left(before, entry) }
+  }
+}
