@@ -1527,3 +1527,109 @@ test "a confirmation lists what it cancels after what it brings back" with scena
     expect run_command("run", input: input) == CommandResult { stdout }
   })
 }
+
+test "a set calls off a held-back removal, and a link or a refused set doesn't" with scenarios {
+  input = """
+    relatives ann bo
+    ann: add tom Tom
+    ann: add may May
+    settle
+    ann: remove tom
+    bo: set ann/tom born 1901
+    settle
+    ann: set tom parent May
+    ann: link tom may
+    ann: show
+    ann: set tom name Tom
+    ann: set tom home York
+    settle
+    bo: show
+    bo: log
+    """
+  stdout = """
+    ann#1 add ann/tom Tom
+    ann#2 add ann/may May
+    Settled after 1 tick: ann, bo.
+    ann#3 remove ann/tom
+    bo#1 set ann/tom born 1901
+    Settled after 1 tick: ann, bo.
+    ann's copy refuses:
+      A detail can't be called parent. Use link.
+    ann#4 link ann/tom ann/may
+    ann's tree, from 5 edits:
+      Tom (ann/tom)
+        born: 1901
+        child: May (ann/may)
+      May (ann/may)
+        parent: Tom (ann/tom)
+      Held back: ann#3 remove ann/tom
+        It would take away ann#4 link ann/tom ann/may
+    ann#5 set ann/tom name Tom
+      Now canceled: ann#3 remove ann/tom
+    ann#6 set ann/tom home York
+    Settled after 1 tick: ann, bo.
+    bo's tree, from 7 edits:
+      Tom (ann/tom)
+        born: 1901
+        home: York
+        child: May (ann/may)
+      May (ann/may)
+        parent: Tom (ann/tom)
+    bo's log:
+      ann#1 add ann/tom Tom [name replaced by ann#5]
+      ann#2 add ann/may May
+      ann#3 remove ann/tom [canceled by ann#5]
+      bo#1 set ann/tom born 1901
+      ann#4 link ann/tom ann/may
+      ann#5 set ann/tom name Tom
+      ann#6 set ann/tom home York
+
+    """
+  with_tool(() => {
+    expect run_command("run", input: input) == CommandResult { stdout }
+  })
+}
+
+test "a choice cancels just the removals of the entry that it's printed with" with scenarios {
+  input = """
+    relatives ann bo
+    ann: add ada Ada
+    ann: add granny Granny
+    settle
+    ann: remove ada
+    ann: remove granny
+    bo: merge ann/ada ann/granny
+    settle
+    bo: choose ann/granny name Ada
+    settle
+    ann: show
+    ann: log
+    """
+  stdout = """
+    ann#1 add ann/ada Ada
+    ann#2 add ann/granny Granny
+    Settled after 1 tick: ann, bo.
+    ann#3 remove ann/ada
+    ann#4 remove ann/granny
+    bo#1 merge ann/ada ann/granny
+    Settled after 1 tick: ann, bo.
+    bo#2 choose ann/ada name Ada
+      Now canceled: ann#3 remove ann/ada
+    Settled after 1 tick: ann, bo.
+    ann's tree, from 6 edits:
+      Ada (ann/ada = ann/granny)
+      Held back: ann#4 remove ann/granny
+        It would take away bo#1 merge ann/ada ann/granny
+    ann's log:
+      ann#1 add ann/ada Ada [name replaced by bo#2]
+      ann#2 add ann/granny Granny [name replaced by bo#2]
+      ann#3 remove ann/ada [canceled by bo#2]
+      bo#1 merge ann/ada ann/granny
+      ann#4 remove ann/granny [held back by bo#1]
+      bo#2 choose ann/ada name Ada
+
+    """
+  with_tool(() => {
+    expect run_command("run", input: input) == CommandResult { stdout }
+  })
+}
