@@ -555,12 +555,13 @@ fn is_tied(held: [Edit], entry: Text) -> Bool {
   })
 }
 
-// Whether the edit is a removal, and someone who had it, not yet canceled, has separated its entry
-// or withdrawn one of its links.
+// Whether the edit is a removal, and someone who had it, not yet canceled, has set a detail of
+// its entry, separated it or withdrawn one of its links.
 fn Tangle.is_canceled(self, held: [Edit], item: Edit) -> Bool {
   item.change is :remove(entry) and held.any(later => {
     had = @made_from[later.id]
     is_kept = match later.change {
+      :set(named, _, _) => named == entry
       :separate(a, b, _) => a == entry or b == entry
       :unlink(_, _, ids) => had.any(link => {
         ids.has(link.id) and link.change is :link(a, b) and (a == entry or b == entry)

@@ -81,6 +81,7 @@ spec fn are_canceled_by(held: [Edit], ids: [EditId], change: Change) -> Bool {
 
 spec fn keeps(held: [Edit], change: Change, entry: Entry) -> Bool {
   match change {
+    :set(named, _, _) => entry == named
     :separate(first, second, _) => entry == first or entry == second
     :unlink(_, _, links) => any item in held {
       links.has(item.id) and item.change is :link(a, b) and (a == entry or b == entry)
@@ -299,6 +300,14 @@ pub proof fn only_remove_takes_entry(
     }
 
     entry_stays(before.edits, after.edits, made, entry)
+  }
+}
+
+// After a set or a choice, its author has no removal of its entry left to be held back.
+pub proof fn set_calls_off_removals(before: History, request: Request, made: Edit) {
+  require edit_for(before, made.id.author, request) returns answer and answer == made
+  claim if made.change is :set(entry, _, _) {
+    not removal.has_removal(before.edits + [made], entry)
   }
 }
 
