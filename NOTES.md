@@ -67,7 +67,7 @@ None.
 - A canceled removal counts for nothing. No edit cancels one that its author hadn't seen.
 - An edit doesn't cancel a removal that was already canceled on its author's copy. So a copy that lacks
   the edit that did cancel it still counts that removal, until the edit arrives.
-- An `unlink` that was saved before it could cancel removals cancels none.
+- An `unlink`, a `set` or a `choose` that was saved before those could cancel removals cancels none.
 - A request that names a removed entry is refused just where one for an unknown entry would be, and so
   is an `add` of its tag.
 - If several relatives remove an entry, `log` says that it was removed by the one that ranks last.

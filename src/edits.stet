@@ -106,8 +106,8 @@ pub fn Edit.cancels(self) -> [EditId] {
   match @change {
     // A separation that was saved before there was `removals` lists them in `others`.
     :separate(_, _, _) if seen.removals.is_empty() => seen.others
-    :separate(_, _, _) | :unlink(_, _, _) => seen.removals
-    :add(_, _) | :set(_, _, _) | :link(_, _) | :merge(_, _) | :remove(_) => []
+    :separate(_, _, _) | :unlink(_, _, _) | :set(_, _, _) => seen.removals
+    :add(_, _) | :link(_, _) | :merge(_, _) | :remove(_) => []
   }
 }
 

@@ -582,10 +582,12 @@ fn merges_between(history: History, first: Entry, second: Entry) -> List<EditId>
 }
 
 // A removal that a link or a merge holds back would otherwise take its entry once that's withdrawn.
+// A set is how a family calls one off.
 fn removals_to_cancel(history: History, change: Change) -> List<EditId> {
   claim are_canceled_by(history.edits, result, change)
 
   found = match change {
+    :set(named, _, _) => removal.of_entries(history, entry => entry == named)
     :separate(first, second, _) =>
       removal.of_entries(history, entry => entry == first or entry == second)
     :unlink(_, _, ids) => {
@@ -594,7 +596,7 @@ fn removals_to_cancel(history: History, change: Change) -> List<EditId> {
         links.any(item => item.change is :link(a, b) and (a == entry or b == entry))
       })
     }
-    :add(_, _) | :set(_, _, _) | :link(_, _) | :merge(_, _) | :remove(_) => []
+    :add(_, _) | :link(_, _) | :merge(_, _) | :remove(_) => []
   }
 
   found.map(item => item.id)
