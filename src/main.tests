@@ -488,10 +488,10 @@ test "details that were set apart are disputed until someone who has them all se
       ann#1 add ann/tom Tom
       ann#2 set ann/tom born 1899 [born replaced by cy#1]
       ann#3 set ann/tom born 1900 [born replaced by cy#1]
-      ann#4 set ann/tom born 1901 [born replaced by cy#1]
+      ann#4 set ann/tom born 1901
       bo#1 set ann/tom born 1902 [born disputed by cy#1]
       cy#1 set ann/tom born 1901
-      ann#5 set ann/tom home York [home replaced by bo#2]
+      ann#5 set ann/tom home York
       bo#2 set ann/tom home York
     bo#3 set ann/tom born 1903
     bo's tree, from 9 edits:
@@ -858,7 +858,7 @@ test "a choice doesn't replace a value that its author hadn't seen" with scenari
     bo's copy refuses:
       That isn't one of the disputed values.
     bo's log:
-      ann#1 add ann/a Tom [name replaced by ann#2]
+      ann#1 add ann/a Tom
       ann#2 add ann/b Tom
       ann#3 set ann/a born 1901 [born replaced by ann#6]
       ann#4 set ann/b born 1902 [born replaced by ann#6]
@@ -1627,6 +1627,57 @@ test "a choice cancels just the removals of the entry that it's printed with" wi
       bo#1 merge ann/ada ann/granny
       ann#4 remove ann/granny [held back by bo#1]
       bo#2 choose ann/ada name Ada
+
+    """
+  with_tool(() => {
+    expect run_command("run", input: input) == CommandResult { stdout }
+  })
+}
+
+test "the log names the latest edit that really replaced a value" with scenarios {
+  input = """
+    relatives ann bo
+    ann: add tom Tom
+    settle
+    ann: set tom born 1901
+    ann: set tom born 1903
+    bo: set ann/tom born 1900
+    bo: set ann/tom born 1902
+    ann: set tom home York
+    bo: set ann/tom home York
+    settle
+    ann: log
+    ann: choose tom born 1903
+    ann: log
+    """
+  stdout = """
+    ann#1 add ann/tom Tom
+    Settled after 1 tick: ann, bo.
+    ann#2 set ann/tom born 1901
+    ann#3 set ann/tom born 1903
+    bo#1 set ann/tom born 1900
+    bo#2 set ann/tom born 1902
+    ann#4 set ann/tom home York
+    bo#3 set ann/tom home York
+    Settled after 1 tick: ann, bo.
+    ann's log:
+      ann#1 add ann/tom Tom
+      ann#2 set ann/tom born 1901 [born replaced by ann#3]
+      bo#1 set ann/tom born 1900 [born replaced by bo#2]
+      ann#3 set ann/tom born 1903 [born disputed by bo#2]
+      bo#2 set ann/tom born 1902
+      ann#4 set ann/tom home York
+      bo#3 set ann/tom home York
+    ann#5 choose ann/tom born 1903
+    ann's log:
+      ann#1 add ann/tom Tom
+      ann#2 set ann/tom born 1901 [born replaced by ann#5]
+      bo#1 set ann/tom born 1900 [born replaced by ann#5]
+      ann#3 set ann/tom born 1903 [born replaced by ann#5]
+      bo#2 set ann/tom born 1902 [born replaced by ann#5]
+      ann#4 set ann/tom home York
+      bo#3 set ann/tom home York
+      ann#5 choose ann/tom born 1903
 
     """
   with_tool(() => {
