@@ -500,6 +500,35 @@ test "every copy has the model's disputes, whichever edits it's missing" (seed: 
   }
 }
 
+// What the log should say of a value that nothing has removed. `all` has that person's values of
+// that detail.
+fn remark_on(given: Given, all: [Given], replacements: Set<(EditId, EditId)>) -> Text {
+  if all.last_where(other => replacements.has((other.id, given.id))) is some(other) {
+    return " [{given.field} replaced by {other.id}]"
+  }
+
+  latest = all[all.size - 1]
+  if given.text == latest.text { "" } else { " [{given.field} disputed by {latest.id}]" }
+}
+
+test "every copy's log says what the model does of each value" (seed: Int) {
+  tangled = tangle(seed, any_quarrel)
+  replacements = tangled.replacements()
+  for history in tangled.histories {
+    model = model_of(history.edits)
+    pairs = pairs_from(model.entries, model.in_effect)
+    for at, line in report.log_lines(history) {
+      item = history.edits[at]
+      if given_by(item) is some(given) and model.in_effect.has(item) {
+        all = model.values(pairs, given.entry, given.field)
+        expect line == report.edit_text(item) + remark_on(given, all, replacements)
+      } else {
+        expect not line.contains("replaced by")
+      }
+    }
+  }
+}
+
 test "a choice is a set on the latest entry that has that open value, or is refused" (seed: Int) {
   tangled = tangle(seed, any_quarrel)
   replacements = tangled.replacements()
