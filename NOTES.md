@@ -24,6 +24,7 @@ None.
     withdrawn.
 14. No request of mine takes an entry out of my tree, except `remove`.
 15. When my edit is confirmed, I'm told of every removal that it canceled, and of no other.
+16. `log` says that an edit replaced a value only if it did.
 
 ## Other rules that a user would notice
 - A link or a merge that closes a loop on its author's own copy is refused, and makes no edit.
@@ -58,7 +59,8 @@ None.
   nothing, and an old correction shows as a dispute until someone settles it.
 - A refused `choose` makes no edit. It reports an unknown entry first, then a detail that isn't
   disputed, and then a value that isn't one of the disputed ones.
-- A removal replaces the values that its author's copy had for that entry, and no others.
+- A removal replaces the values that its author's copy had for that entry, and no others. `log` only
+  says so once the entry is gone, so `replaced by` always names a `set` or a `choose`.
 - A removal is held back while a link or a merge names the entry and hasn't been withdrawn, even one
   that's set aside or waiting. It's also held back while the entry has a value, even an erasure, that
   neither a removal nor a `set` or a `choose` on that same entry replaces.

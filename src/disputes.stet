@@ -1,7 +1,7 @@
 // Where relatives disagree on a detail. Like the tree, this is worked out afresh from the edits.
 part proofs/disputes
 
-import ./edits { Edit, Entry, ranks_before }
+import ./edits { Edit, EditId, Entry, ranks_before }
 import ./history { History, is_ranked, standing_in }
 import ./meaning { gives, last_given }
 import ./removal
@@ -15,13 +15,22 @@ spec fn replaces(later: Value, value: Value) -> Bool {
   ranks_before(value.source, later.source) and later.source.has_seen(value.entry, value.source.id)
 }
 
-// Whether a set of the same detail replaces the value, and the two are on one person.
+// Whether `later` is a set of the same detail that replaces the value, and the two are on one
+// person.
+spec fn is_replacement(
+  held: [Edit],
+  person_of: Map<Entry, Size>,
+  field: Text,
+  value: Value,
+  later: Value,
+) -> Bool {
+  is_given(held, field, later)
+    and person_of.get(later.entry) == person_of.get(value.entry)
+    and replaces(later, value)
+}
+
 spec fn is_replaced(held: [Edit], person_of: Map<Entry, Size>, field: Text, value: Value) -> Bool {
-  any later: Value {
-    is_given(held, field, later)
-      and person_of.get(later.entry) == person_of.get(value.entry)
-      and replaces(later, value)
-  }
+  any later: Value { is_replacement(held, person_of, field, value, later) }
 }
 
 spec fn is_open(
@@ -89,6 +98,73 @@ spec fn lists_disputed(
       }
     }
   }
+}
+
+// For each of the history's edits, the latest on the same person that replaces its value, if any.
+pub fn replacements(history: History, shown: Tree) -> List<EditId?> {
+  claim result.size == history.edits.size
+  claim every at, item in history.edits {
+    names_replacement(result[at], item, history.edits, shown.person_of)
+  }
+
+  details = gather(history, shown.person_of, shown.people.size)
+  var found = List<EditId?>()
+  for at, item in history.edits {
+    invariant found.size == at
+    invariant every done in 0..at {
+      names_replacement(found[done], history.edits[done], history.edits, shown.person_of)
+    }
+
+    var latest: EditId? = none
+    if item.change.assignment() is some(given)
+        and shown.person_of.get(given.entry) is some(person) {
+      value = Value { source: item, entry: given.entry, text: given.value }
+      latest = last_to_replace(value, details[person][given.field])?.source.id
+    }
+
+    prove names_replacement(latest, item, history.edits, shown.person_of)
+    found.push(latest)
+  }
+
+  found
+}
+
+// Whether this is the id of the last set that replaces the edit's value, or none if no set does.
+spec fn names_replacement(
+  id: EditId?,
+  item: Edit,
+  held: [Edit],
+  person_of: Map<Entry, Size>,
+) -> Bool {
+  given = item.change.assignment() else return id is none
+  value = Value { source: item, entry: given.entry, text: given.value }
+  if not person_of.has(value.entry) or not is_replaced(held, person_of, given.field, value) {
+    return id is none
+  }
+
+  any last: Value {
+    id == last.source.id
+      and is_replacement(held, person_of, given.field, value, last)
+      and every other: Value {
+        if is_replacement(held, person_of, given.field, value, other) {
+          not ranks_before(last.source, other.source)
+        }
+      }
+  }
+}
+
+fn last_to_replace(value: Value, given: [Value]) -> Value? {
+  proved require are_ranked(given)
+  claim if result is some(last) { given.has(last) and replaces(last, value) }
+  claim every other in given {
+    if replaces(other, value) {
+      result is some(last) and not ranks_before(last.source, other.source)
+    }
+  }
+
+  given.last_where(later => {
+    ranks_before(value.source, later.source) and later.source.has_seen(value.entry, value.source.id)
+  })
 }
 
 spec fn withdraws_no_value(held: [Edit]) -> Bool {

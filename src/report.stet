@@ -115,11 +115,11 @@ pub fn dispute_lines(history: History, only: Entry?) -> List<Text> {
 pub fn log_lines(history: History) -> List<Text> {
   shown = Tree.of(history)
   var remarks = Map<EditId, Text>()
-  for item in history.edits {
-    given = item.change.assignment() else continue
-    person = shown.person(given.entry) else continue
-    winner = person.details[given.field].source
-    if winner != item.id { remarks[item.id] = "{given.field} replaced by {winner}" }
+  replacements = disputes.replacements(history, shown)
+  for at, item in history.edits {
+    if item.change.assignment() is some(given) and replacements[at] is some(latest) {
+      remarks[item.id] = "{given.field} replaced by {latest}"
+    }
   }
 
   for at, of_person in disputes.of_people(history, shown) {
