@@ -10,6 +10,8 @@ pub fn SimulatedDisk.new() -> SimulatedDisk { SimulatedDisk {} }
 // The power will fail once this much of the next save has been written.
 pub fn SimulatedDisk.cut_next_save(edit self, written: Percent) { @next_cut = written }
 
+pub fn SimulatedDisk.will_cut_save(self) -> Bool { @next_cut is not none }
+
 pub fn SimulatedDisk.cancel_cut(edit self) { @next_cut = none }
 
 pub SimulatedDisk is Storage {

@@ -68,12 +68,111 @@ pub fn History.add_all(edit self, items: [Edit], added: ProofOnly<List<Edit>>) {
     @edits == old @edits + [item]
   }
 
-  for done, item in items {
-    invariant is_replay(@edits, added + items[..done])
-
-    proof one_more_comes_first(added + items[..done], item)
-    prove added + items[..done] + [item] == added + items[..done + 1]
+  if items is [item] {
+    proof one_more_comes_first(added, item)
     @add(item)
+    return
+  }
+
+  fresh = @unseen(items)
+  spec held = @edits
+  @merge_in(fresh)
+  proof replay_goes_on(held, added, items, @edits)
+}
+
+// Inserting each in turn would move all that rank after it, again and again.
+fn History.merge_in(edit self, take fresh: List<Edit>) {
+  proved require has_no_ties(fresh) and every item in fresh { not @has(item) }
+  claim every item: Edit {
+    @edits.has(item) == ((old @edits).has(item) or (old fresh).has(item))
+  }
+
+  // New edits usually rank last, so most of those that are held needn't be looked at.
+  earliest = fresh.map(item => item.time).min() else return
+  later = @edits.split_off(@edits.partition_point(held => held.time < earliest))
+  @edits.append(in_order(later, fresh))
+}
+
+// The edits that it doesn't hold yet, without repeats.
+pub fn History.unseen(self, items: [Edit]) -> List<Edit> {
+  claim every item: Edit {
+    result.has(item) == (comes_first(items, item) and not @has(item))
+  }
+
+  claim every item in items {
+    @has(item) or any kept in result { is_same_rank(kept, item) }
+  }
+
+  claim has_no_ties(result)
+
+  var found = List<Edit>(), ranks = Set<(EditId, Int)>()
+  for done, item in items {
+    invariant every rank: (EditId, Int) {
+      ranks.has(rank) == any other in items[..done] { rank == (other.id, other.time) }
+    }
+
+    invariant every other: Edit {
+      found.has(other) == (comes_first(items[..done], other) and not @has(other))
+    }
+
+    invariant every other in items[..done] {
+      @has(other) or any kept in found { is_same_rank(kept, other) }
+    }
+
+    invariant has_no_ties(found)
+
+    proof one_more_comes_first(items[..done], item)
+    prove items[..done] + [item] == items[..done + 1]
+    if ranks.add((item.id, item.time)) and not @has(item) { found.push(item) }
+  }
+
+  found
+}
+
+pub spec fn has_no_ties(items: [Edit]) -> Bool {
+  every later in 0..items.size {
+    every earlier in 0..later { not is_same_rank(items[earlier], items[later]) }
+  }
+}
+
+fn in_order(take held: List<Edit>, take fresh: List<Edit>) -> List<Edit> {
+  proved require has_no_ties(held + fresh)
+  claim is_ranked(result)
+  claim every item: Edit {
+    result.has(item) == ((old held).has(item) or (old fresh).has(item))
+  }
+
+  var all = held
+  all.append(fresh)
+  spec unsorted = all
+  all.sort_with((a, b) => ranks_before(a, b))
+  proof permutation_distinct(all, unsorted, item => (item.id, item.time))
+  all
+}
+
+proof fn replay_goes_on(held: [Edit], added: [Edit], items: [Edit], now: [Edit]) {
+  require is_replay(held, added)
+  require every item: Edit {
+    now.has(item)
+      == (held.has(item)
+        or comes_first(items, item) and not any kept in held { is_same_rank(kept, item) })
+  }
+
+  require every item in items {
+    any kept in now { is_same_rank(kept, item) }
+  }
+
+  claim is_replay(now, added + items)
+
+  prove every item: Edit {
+    (any kept in held { is_same_rank(kept, item) })
+      == any other in added { is_same_rank(other, item) }
+  }
+
+  prove every item: Edit {
+    comes_first(added + items, item)
+      == (comes_first(added, item)
+        or comes_first(items, item) and not any other in added { is_same_rank(other, item) })
   }
 }
 

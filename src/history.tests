@@ -18,3 +18,11 @@ test "a new edit takes its author's next number, and ranks after all that the au
   expect history.next_edit("cy", :add("cy/1", "Tom")) == sample("cy", 1, 8)
   expect History().next_edit("cy", :add("cy/1", "Tom")) == sample("cy", 1, 1)
 }
+
+test "adding edits together is the same as adding each in turn" (held: List<u8>, more: List<u8>) {
+  // Some of these have the same rank and differ, so it matters that the first to arrive is kept.
+  items = (held + more).map(n => Edit { ..sample("r{n % 3}", 1, n % 7), change: :remove("{n}") })
+  var history = history_of(items[..held.size])
+  history.add_all(items[held.size..], proof_only(items[..held.size]))
+  expect history == history_of(items)
+}

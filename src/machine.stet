@@ -53,6 +53,8 @@ pub fn Machine.crash(edit self) { @node = none }
 
 pub fn Machine.crash_in_next_save(edit self, written: Percent) { @disk.cut_next_save(written) }
 
+pub fn Machine.will_crash_in_save(self) -> Bool { @disk.will_cut_save() }
+
 // Starts the node from the disk, whether or not it was running. A planned crash is called off.
 pub fn Machine.restart(edit self, name: Relative, peers: [Relative]) {
   claim succeeds and @history() is not none

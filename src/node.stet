@@ -118,7 +118,7 @@ pub fn Node.receive(edit self, from: Relative, message: Message) {
       if not missing.is_empty() { @send(from, :edits(missing)) }
     }
     :edits(items) => {
-      unseen = items.filter(item => not @history.has(item))
+      unseen = @history.unseen(items)
       if not unseen.is_empty() { @keep(unseen) }
     }
   }
@@ -127,6 +127,7 @@ pub fn Node.receive(edit self, from: Relative, message: Message) {
 // A running node's history only grows here, so it never shows or sends an edit that isn't saved.
 fn Node.keep(edit self, items: [Edit]) {
   claim before History.add(_, _) { was_saved(items) }
+  claim before History.add_all(_, _, _) { was_saved(items) }
 
   records = journal.encode(items)
   Storage.append(records)

@@ -40,7 +40,7 @@ test "edits that arrive twice are saved once" {
   var ann = start_ann()
   items = four_people().edits
   ann.receive("bo", :edits(copy items[..2]))
-  ann.receive("cy", :edits(items))
+  ann.receive("cy", :edits(items + items))
   ann.receive("cy", :edits(items))
   expect ann.history == four_people()
   expect Storage.load() == journal.encode(items)

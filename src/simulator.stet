@@ -4,7 +4,7 @@ import ./edits { Edit, Relative }
 import ./history { History }
 import ./machine { Machine }
 import ./network { Network }
-import ./node { PowerCut, Wire }
+import ./node { Envelope, PowerCut, Wire }
 import ./requests { Request }
 
 // A method that takes a relative needs one of those that the simulator was made with.
@@ -64,21 +64,48 @@ pub fn Simulator.ask(edit self, relative: Str, request: Request) -> Edit {
 // relatives whose power failed meanwhile.
 pub fn Simulator.tick(edit self) -> List<Relative> {
   var crashed = List<Relative>()
+
+  // A node takes in many edits at once far faster than one by one, so each receiver's are gathered
+  // until it has a summary to answer. One that's about to crash gets them singly, and loses the
+  // rest.
+  var gathered = Map<Relative, Envelope>()
   due = @network.advance()
-  for envelope in due {
+  for envelope in take due {
     // An earlier message of this tick may have crashed the receiver.
     is_running = @history(envelope.to) is not none
     if not @network.hand_over(envelope, is_running) { continue }
-    with Wire = edit @network {
-      @machines[envelope.to].deliver(envelope) catch PowerCut(_) { crashed.push(envelope.to) }
+    if envelope.message is :edits(_) and not @machines[envelope.to].will_crash_in_save() {
+      gather(edit gathered, envelope)
+    } else {
+      if gathered.swap_remove(envelope.to) is some(earlier) { @deliver(earlier, edit crashed) }
+      @deliver(envelope, edit crashed)
     }
   }
+
+  for _, envelope in gathered { @deliver(envelope, edit crashed) }
 
   with Wire = edit @network {
     for _, edit each in @machines { each.tick() }
   }
 
   crashed
+}
+
+// A node doesn't look at who sent it edits, so they can all go in the first one's envelope.
+fn gather(edit gathered: Map<Relative, Envelope>, take envelope: Envelope) {
+  edit first = gathered.get(envelope.to) else {
+    to = copy envelope.to
+    gathered[to] = envelope
+    return
+  }
+
+  if edit first.message is :edits(items) and envelope.message is :edits(more) { items.extend(more) }
+}
+
+fn Simulator.deliver(edit self, envelope: Envelope, edit crashed: List<Relative>) {
+  with Wire = edit @network {
+    @machines[envelope.to].deliver(envelope) catch PowerCut(_) { crashed.push(envelope.to) }
+  }
 }
 
 // The relatives who are running and online.

@@ -36,4 +36,11 @@ expect_caught_up() {
 
 { cat entered; echo settle; } > apart
 expect_caught_up apart
+
+# However edits reach a copy out of order, it's as quick: in answers to summaries, or from its disk.
+{ sed '1a network loss=100' entered; echo "network loss=0"; echo settle; } > asked_for
+expect_caught_up asked_for
+
+{ cat apart; seq 0 19 | sed 's/.*/r&: restart/'; } > restarted
+expect_caught_up restarted
 exit $code
