@@ -72,7 +72,8 @@ None.
 - An `unlink`, a `set` or a `choose` that was saved before those could cancel removals cancels none.
 - A request that names a removed entry is refused just where one for an unknown entry would be, and so
   is an `add` of its tag.
-- If several relatives remove an entry, `log` says that it was removed by the one that ranks last.
+- If several relatives remove an entry, `log` says that it was removed by the one that ranks last, of
+  those that aren't canceled.
 - An edit that arrives before an entry that it names is kept and listed as waiting, and takes effect
   when the entry arrives.
 - An edit whose save was cut off isn't confirmed, but is kept and spreads if all of it was written.

@@ -1684,3 +1684,44 @@ test "the log names the latest edit that really replaced a value" with scenarios
     expect run_command("run", input: input) == CommandResult { stdout }
   })
 }
+
+test "the log doesn't say that a canceled removal removed an entry" with scenarios {
+  input = """
+    relatives ann bo cy
+    ann: add tom Tom
+    ann: add may May
+    settle
+    ann: offline
+    ann: remove tom
+    bo: link ann/tom ann/may
+    cy: remove ann/tom
+    settle
+    bo: unlink ann/tom ann/may
+    ann: online
+    settle
+    ann: log
+    """
+  stdout = """
+    ann#1 add ann/tom Tom
+    ann#2 add ann/may May
+    Settled after 1 tick: ann, bo, cy.
+    ann#3 remove ann/tom
+    bo#1 link ann/tom ann/may
+    cy#1 remove ann/tom
+    Settled after 1 tick: bo, cy.
+    bo#2 unlink ann/tom ann/may, withdrawing bo#1
+      Now canceled: cy#1 remove ann/tom
+    Settled after 3 ticks: ann, bo, cy.
+    ann's log:
+      ann#1 add ann/tom Tom [removed by ann#3]
+      ann#2 add ann/may May
+      ann#3 remove ann/tom
+      bo#1 link ann/tom ann/may [withdrawn by bo#2]
+      cy#1 remove ann/tom [canceled by bo#2]
+      bo#2 unlink ann/tom ann/may, withdrawing bo#1
+
+    """
+  with_tool(() => {
+    expect run_command("run", input: input) == CommandResult { stdout }
+  })
+}

@@ -652,7 +652,9 @@ test "every copy shows what it would without removals, but for the entries that 
 
     for at, line in report.log_lines(history) {
       if given_by(history.edits[at]) is some(given) and gone.has(given.entry) {
-        expect history.edits.last_where(item => item.change == :remove(given.entry)) is some(latest)
+        removals = history.edits.filter(item => item.change == :remove(given.entry))
+        expect removals.last_where(item => not tangled.is_canceled(history.edits, item))
+            is some(latest)
           and line.ends_with("[removed by {latest.id}]")
       } else {
         expect not line.contains("removed by")
