@@ -10,21 +10,16 @@ pub data Step { from: Size, to: Size, bond: Bond, cause: Size }
 
 pub fn Step.reversed(self) -> Step { Step { ..self, from: @to, to: @from } }
 
-// The proof that there's no loop gives each entry a generation, which is the same across a merge
-// and rises along a link. The program never works these out.
-pub spec data Generation { number: Int }
-
-spec fn fits(step: Step, generations: [Generation]) -> Bool {
+spec fn fits(step: Step, generations: [Int]) -> Bool {
   step.from < generations.size and step.to < generations.size and match step.bond {
-    :parent_of => generations[step.from].number < generations[step.to].number
-    :same_as => generations[step.from].number == generations[step.to].number
+    :parent_of => generations[step.from] < generations[step.to]
+    :same_as => generations[step.from] == generations[step.to]
   }
 }
 
-pub type Lineage {
-  pub readonly steps_from: List<List<Step>>,
-  generations: ProofOnly<List<Generation>>,
-}
+// Each entry has a generation, which is the same across a merge and rises along a link. That shows
+// that there's no loop, and saves looking for one where a new step fits.
+pub type Lineage { pub readonly steps_from: List<List<Step>>, generations: List<Int> }
   claim @generations.size == @steps_from.size
   claim every from, steps in @steps_from {
     every step in steps { step.from == from and fits(step, @generations) }
@@ -56,45 +51,50 @@ pub fn Lineage.new(entry_count: Size) -> Lineage {
 
   Lineage {
     steps_from: List.filled(entry_count, List<Step>()),
-    generations: proof_only(range_list(0, entry_count).map(_ => Generation { number: 0 })),
+    generations: List.filled(entry_count, 0),
   }
 }
 
-// Whether no step leads out of these entries.
-spec fn is_closed(steps_from: [List<Step>], entries: [Size]) -> Bool {
+// Whether each step out of these entries leads to another of them, or past this generation.
+spec fn Lineage.is_closed(self, entries: [Size], last: Int) -> Bool {
   every entry in entries {
-    entry < steps_from.size and every step in steps_from[entry] { entries.has(step.to) }
+    entry < @steps_from.size
+      and every step in @steps_from[entry] { entries.has(step.to) or @generations[step.to] > last }
   }
 }
-
-type Search = found(path: List<Step>) | missed(reached: List<Size>)
 
 // Looks for a shortest path, so that a loop's explanation is short.
-fn Lineage.search(self, start: Size, goal: Size) -> Search {
-  require start < @steps_from.size
-  claim match result {
-    :found(path) => is_path(@steps_from, path, start, goal)
-    :missed(reached) =>
-      reached.has(start) and not reached.has(goal) and is_closed(@steps_from, reached)
+fn Lineage.search(self, start: Size, goal: Size) -> List<Step>? {
+  require start < @steps_from.size, goal < @steps_from.size
+  claim if result is some(path) {
+    is_path(@steps_from, path, start, goal)
+  } else {
+    every path: List<Step> { not is_path(@steps_from, path, start, goal) }
   }
 
+  // No step leads to an earlier generation, so there's no way back from one after the goal's.
+  last = @generations[goal]
   var reached: List<Size> = [start], came_by = Map<Size, Step>(), done: Size = 0
   while done < reached.size {
     here = reached[done]
-    if here == goal { return :found(@retrace(came_by, start, goal)) }
+    if here == goal { return @retrace(came_by, start, goal) }
     for index, step in @steps_from[here] {
-      invariant every entry, last in came_by {
-        last.to == entry and holds(@steps_from, last) and reached.has(entry)
+      invariant every entry, came in came_by {
+        came.to == entry and holds(@steps_from, came) and reached.has(entry)
       }
 
       // Every step out of an entry that's done has been followed, so a search that ends is closed.
       invariant every at in 0..done {
-        every next in @steps_from[reached[at]] { reached.has(next.to) }
+        every next in @steps_from[reached[at]] {
+          reached.has(next.to) or @generations[next.to] > last
+        }
       }
 
-      invariant every next in @steps_from[here][..index] { reached.has(next.to) }
+      invariant every next in @steps_from[here][..index] {
+        reached.has(next.to) or @generations[next.to] > last
+      }
 
-      if step.to != start and not came_by.has(step.to) {
+      if @generations[step.to] <= last and step.to != start and not came_by.has(step.to) {
         came_by[step.to] = step
         reached.push(step.to)
       }
@@ -103,7 +103,13 @@ fn Lineage.search(self, start: Size, goal: Size) -> Search {
     done += 1
   }
 
-  :missed(reached)
+  prove every path: List<Step> {
+    if is_path(@steps_from, path, start, goal) { reached.has(goal) }
+  } by {
+    path_stays_inside(self, reached, last, path, start, goal)
+  }
+
+  none
 }
 
 fn Lineage.retrace(self, came_by: Map<Size, Step>, start: Size, goal: Size) -> List<Step> {
@@ -128,23 +134,27 @@ fn Lineage.retrace(self, came_by: Map<Size, Step>, start: Size, goal: Size) -> L
   backward.reversed()
 }
 
-// Moves these entries to later generations. If no step leads out of them, every step still fits.
-spec fn shifted(generations: [Generation], entries: [Size], amount: Int) -> [Generation] {
-  claim result.size == generations.size
-  claim every at in 0..generations.size {
-    result[at].number
-      == generations[at].number + if any entry in entries { entry == at } { amount } else { 0 }
-  }
+proof fn path_stays_inside(
+  lineage: Lineage,
+  entries: [Size],
+  last: Int,
+  path: [Step],
+  start: Size,
+  end: Size,
+) {
+  require lineage.is_closed(entries, last), entries.has(start)
+  require is_path(lineage.steps_from, path, start, end)
+  claim end < lineage.steps_from.size and (entries.has(end) or lineage.generations[end] > last)
 
-  range_list(0, generations.size).map(at => Generation {
-    number: generations[at].number + if any entry in entries { entry == at } { amount } else { 0 },
-  })
-}
-
-proof fn shift_fits(lineage: Lineage, entries: [Size], amount: Int) {
-  require is_closed(lineage.steps_from, entries), amount >= 0
-  claim every steps in lineage.steps_from {
-    every step in steps { fits(step, shifted(lineage.generations, entries, amount)) }
+  if path.size > 0 {
+    path_stays_inside(
+      lineage,
+      entries,
+      last,
+      path[..path.size - 1],
+      start,
+      path[path.size - 1].from,
+    )
   }
 }
 
@@ -152,9 +162,9 @@ proof fn path_descends(lineage: Lineage, path: [Step], start: Int, end: Int) {
   require is_path(lineage.steps_from, path, start, end), 0 <= start < lineage.steps_from.size
   claim 0 <= end < lineage.steps_from.size
   claim if any step in path { step.bond == :parent_of } {
-    lineage.generations[start].number < lineage.generations[end].number
+    lineage.generations[start] < lineage.generations[end]
   } else {
-    lineage.generations[start].number == lineage.generations[end].number
+    lineage.generations[start] == lineage.generations[end]
   }
 
   if path.size > 0 {
@@ -188,52 +198,62 @@ pub fn Lineage.add(edit self, tie: Step) -> List<Step>? {
     }
   }
 
-  match tie.bond {
-    :parent_of => @add_link(tie)
-    :same_as => @add_merge(tie)
-  }
-}
-
-fn Lineage.add_link(edit self, link: Step) -> List<Step>? {
-  require link.from < @steps_from.size, link.to < @steps_from.size, link.bond == :parent_of
-
-  match @search(link.to, link.from) {
-    :found(path) => return [link] + path
-    :missed(descendants) => {
-      spec amount = max(@generations[link.from].number + 1 - @generations[link.to].number, 0)
-
-      // The parent isn't among the child's descendants, so they can all move down past it.
-      proof shift_fits(self, descendants, amount)
-      @generations = proof_only(shifted(@generations, descendants, amount))
-    }
+  // One of a merge's two steps always fits, so only the other could begin a loop.
+  is_backward = tie.bond == :same_as and @generations[tie.from] < @generations[tie.to]
+  step = if is_backward { tie.reversed() } else { tie }
+  is_early = @generations[step.to] < earliest_after(step, @generations)
+  if is_early and @search(step.to, step.from) is some(path) {
+    proof path_descends(self, path, step.to, step.from)
+    return [step] + path
   }
 
-  @steps_from[link.from].push(link)
+  @steps_from[tie.from].push(tie)
+  if tie.bond == :same_as { @steps_from[tie.to].push(tie.reversed()) }
+  if is_early { push_down(@steps_from, edit @generations, step) }
   none
 }
 
-fn Lineage.add_merge(edit self, merge: Step) -> List<Step>? {
-  require merge.from < @steps_from.size, merge.to < @steps_from.size, merge.bond == :same_as
+// The earliest generation that the step can lead to.
+fn earliest_after(step: Step, generations: [Int]) -> Int {
+  generations[step.from] + if step.bond == :parent_of { 1 } else { 0 }
+}
 
-  // Each pass makes sure that one entry's generation isn't before the other's, so they end up
-  // equal.
-  for step in [merge, merge.reversed()] {
-    match @search(step.to, step.from) {
-      :found(path) => {
-        if path.any(each => each.bond == :parent_of) { return [step] + path }
-        proof path_descends(self, path, step.to, step.from)
-      }
-      :missed(descendants) => {
-        spec amount = max(@generations[step.from].number - @generations[step.to].number, 0)
-        proof shift_fits(self, descendants, amount)
-        @generations = proof_only(shifted(@generations, descendants, amount))
-      }
+spec fn leads_on(step: Step, generations: [Int]) -> Bool {
+  generations[step.to] >= generations[step.from] + if step.bond == :parent_of { 1 } else { 0 }
+}
+
+// Makes room for a new step, by moving those below it no further than they have to go. So however
+// a tree is entered, an entry moves at most once for each of its generations. This ends only if the
+// step has closed no loop.
+fn push_down(steps_from: [List<Step>], edit generations: List<Int>, added: Step) {
+  proved require generations.size == steps_from.size and holds(steps_from, added)
+  proved require every from, steps in steps_from {
+    every step in steps {
+      step.from == from
+        and step.to < generations.size
+        and (step == added or leads_on(step, generations))
     }
   }
 
-  @steps_from[merge.from].push(merge)
-  @steps_from[merge.to].push(merge.reversed())
-  none
+  claim generations.size == steps_from.size
+  claim every steps in steps_from {
+    every step in steps { leads_on(step, generations) }
+  }
+
+  var pending: List<Step> = [added]
+  while pending.pop() is some(step) {
+    invariant generations.size == steps_from.size
+    invariant every other in pending { holds(steps_from, other) }
+    invariant every other: Step {
+      if holds(steps_from, other) { leads_on(other, generations) or pending.has(other) }
+    }
+
+    earliest = earliest_after(step, generations)
+    if generations[step.to] < earliest {
+      generations[step.to] = earliest
+      pending.extend(steps_from[step.to])
+    }
+  }
 }
 
 // The graph once merged entries count as one person. People are numbered in order of their first
@@ -360,19 +380,19 @@ spec fn lists_link(parents: [List<Size>], person_of: [Size], step: Step) -> Bool
       and parents[person_of[step.to]].has(person_of[step.from])
 }
 
-spec fn parents_come_first(parents: [List<Size>], generations: [Generation]) -> Bool {
+spec fn parents_come_first(parents: [List<Size>], generations: [Int]) -> Bool {
   parents.size == generations.size and every child in 0..parents.size {
     every parent in parents[child] {
-      parent < parents.size and generations[parent].number < generations[child].number
+      parent < parents.size and generations[parent] < generations[child]
     }
   }
 }
 
-proof fn ancestors_come_first(parents: [List<Size>], generations: [Generation], line: [Size]) {
+proof fn ancestors_come_first(parents: [List<Size>], generations: [Int], line: [Size]) {
   require parents_come_first(parents, generations),
     line.size > 1,
     is_line_of_ancestors(parents, line)
-  claim generations[line[line.size - 1]].number < generations[line[0]].number
+  claim generations[line[line.size - 1]] < generations[line[0]]
 
   if line.size > 2 {
     ancestors_come_first(parents, generations, line[..line.size - 1])
@@ -385,8 +405,7 @@ spec fn Lineage.is_level(self, person_of: [Size?], first_entries: [Size]) -> Boo
     and (every first in first_entries { first < person_of.size })
     and every entry in 0..person_of.size {
       if person_of[entry] is some(person) {
-        person < first_entries.size
-          and @generations[first_entries[person]].number == @generations[entry].number
+        person < first_entries.size and @generations[first_entries[person]] == @generations[entry]
       }
     }
 }
