@@ -242,20 +242,26 @@ pub spec fn standing_in(all: [Edit]) -> [Edit] { all.filter(item => stands(all, 
 
 // The edits that are left once the withdrawals and their targets have canceled out, and the
 // entries that were removed have taken their values with them. A canceled removal goes too.
-pub fn History.standing(self) -> List<Edit> {
+pub fn History.standing(self) -> List<read Edit> {
   claim result == standing_in(@edits)
   claim is_ranked(result)
 
   withdrawals = @withdrawals()
   canceled = removal.cancellations(self)
   fates = removal.fates(self)
-  @edits.filter(item => {
-    item.change.withdraws().is_empty()
+  var found = List<read Edit>()
+  for at, item in @edits {
+    invariant found == @edits[..at].filter(done => stands(@edits, done))
+
+    is_standing = item.change.withdraws().is_empty()
       and not withdrawals.has(item.id)
       and not (item.change is :remove(_) and canceled.has(item.id))
       and not (item.change is :add(entry, _) | :set(entry, _, _) | :remove(entry)
         and fates.get(entry) is some(:removed(_)))
-  })
+    if is_standing { found.push(item) }
+  }
+
+  found
 }
 
 // Whether an edit is neither the undo, nor one that it withdraws or cancels.

@@ -610,7 +610,7 @@ fn with_removals(seen: Frozen<Seen>?, removals: List<EditId>) -> Frozen<Seen>? {
 }
 
 // Goes through the merges in order, and picks each one that would make the two entries one person.
-fn pick_merges(merges: [Edit], first: Entry, second: Entry) -> List<EditId> {
+fn pick_merges(merges: [read Edit], first: Entry, second: Entry) -> List<EditId> {
   proved require first != second
   claim parts(merges, result, first, second)
 

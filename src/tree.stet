@@ -75,7 +75,7 @@ pub proof fn separation_undoes_merges(separated: History, never_merged: History,
   history.withdrawn_edits_leave_no_trace(separated.edits, never_merged.edits, separation)
 }
 
-fn build(ranked: [Edit]) -> Tree {
+fn build(ranked: [read Edit]) -> Tree {
   proved require is_ranked(ranked)
   claim accounts_for(ranked, result.in_effect, result.set_aside, result.waiting)
   claim shows_entries(ranked, result.people, result.person_of)
@@ -102,7 +102,7 @@ fn build(ranked: [Edit]) -> Tree {
   Tree { people, person_of, set_aside, waiting, in_effect }
 }
 
-fn number_entries(ranked: [Edit]) -> Map<Entry, Size> {
+fn number_entries(ranked: [read Edit]) -> Map<Entry, Size> {
   claim every entry: Entry { result.has(entry) == is_added(ranked, entry) }
   claim every at, pair in result.entry_list() { pair.value == at }
 
@@ -123,7 +123,7 @@ data Outcome {
 }
 
 // The earlier edit goes in first, so it's always the later one that's set aside.
-fn apply(ranked: [Edit], numbers: Map<Entry, Size>, entries: [Entry]) -> Outcome {
+fn apply(ranked: [read Edit], numbers: Map<Entry, Size>, entries: [Entry]) -> Outcome {
   proved require is_ranked(ranked)
   proved require every entry: Entry { numbers.has(entry) == is_added(ranked, entry) }
   proved require every entry, number in numbers { entries.get(number) == entry }
@@ -215,7 +215,7 @@ fn tie_of(item: Edit, cause: Size, numbers: Map<Entry, Size>) -> Step? {
   }
 }
 
-fn fact_of(step: Step, entries: [Entry], ranked: [Edit]) -> Fact {
+fn fact_of(step: Step, entries: [Entry], ranked: [read Edit]) -> Fact {
   Fact {
     from: entries[step.from],
     bond: step.bond,
@@ -226,7 +226,7 @@ fn fact_of(step: Step, entries: [Entry], ranked: [Edit]) -> Fact {
 
 // For each field, a person shows the last value that was given to any of their entries.
 fn latest_details(
-  ranked: [Edit],
+  ranked: [read Edit],
   person_of: Map<Entry, Size>,
   members: [List<Entry>],
 ) -> List<Map<Text, Detail>> {
