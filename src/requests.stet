@@ -8,7 +8,7 @@ import ./history { History, is_spared, standing_in, stands }
 import ./meaning { are_joined, gives, has_unique_ids, is_added, parts, without }
 import ./removal { has_tie, is_gone, is_present }
 import ./shortcut { may_close_loop }
-import ./tree { Fact, Tree }
+import ./tree { Fact, Idle, Tree }
 import ./values { Value }
 
 // An entry in a request stands for the whole person that it's part of, but the edit stays with that
@@ -205,7 +205,7 @@ pub fn edit_for(history: History, author: Relative, request: Request) -> Edit {
   if may_close_loop(history, made) {
     var trial = history
     trial.add(made)
-    if Tree.of(trial).set_aside.first_where(aside => aside.id == made.id) is some(aside) {
+    if tree.idle_edits(trial).set_aside.first_where(aside => aside.id == made.id) is some(aside) {
       fail Refusal.would_loop(aside.ring)
     }
   }
@@ -551,7 +551,7 @@ fn links_between(history: History, parent: Entry, child: Entry) -> List<EditId> 
     }
   }
 
-  person_of = Tree.of(history).person_of
+  person_of = tree.person_numbers(history)
   history.standing().filter_map(item => {
     :link(from, to) = item.change else return none
     is_match = if person_of[parent] == person_of[child] {
@@ -571,8 +571,8 @@ fn merges_between(history: History, first: Entry, second: Entry) -> List<EditId>
   claim parts(standing_in(history.edits), result, first, second)
   claim if result.is_empty() { not are_joined(standing_in(history.edits), first, second) }
 
-  shown = Tree.of(history)
-  idle = Set.of(shown.waiting + shown.set_aside.map(aside => aside.id))
+  Idle { set_aside, waiting } = tree.idle_edits(history)
+  idle = Set.of(waiting + set_aside.map(aside => aside.id))
   merges = history.standing()
     .filter(item => item.change is :merge(_, _))
     .sorted_by(merge => idle.has(merge.id))

@@ -48,6 +48,26 @@ pub fn Tree.of(history: History) -> Tree {
   build(history.standing())
 }
 
+// The edits that the tree leaves out, though they haven't been withdrawn.
+pub data Idle { set_aside: List<SetAside>, waiting: List<EditId> }
+
+// A request needs only part of the tree, and these two are much quicker than working out all of it.
+pub fn idle_edits(history: History) -> Idle {
+  claim if Tree.of(history) returns shown {
+    result.set_aside == shown.set_aside and result.waiting == shown.waiting
+  }
+
+  Outcome { set_aside, waiting, .. } = outcome_of(history.standing())
+  Idle { set_aside, waiting }
+}
+
+pub fn person_numbers(history: History) -> Map<Entry, Size> {
+  claim if Tree.of(history) returns shown { result == shown.person_of }
+
+  outcome = outcome_of(history.standing())
+  group_entries(outcome.entries, outcome.graph.kinship()).0
+}
+
 // Copies that hold the same edits show the same tree, set aside the same edits and give the same
 // reasons.
 pub proof fn same_edits_show_same_tree(a: History, b: History) {
@@ -83,9 +103,7 @@ fn build(ranked: [read Edit]) -> Tree {
   claim shows_links(result.in_effect, result.people, result.person_of)
   claim shows_details(ranked, result.people)
 
-  numbers = number_entries(ranked)
-  entries = numbers.keys()
-  Outcome { graph, set_aside, waiting, in_effect } = apply(ranked, numbers, entries)
+  Outcome { entries, graph, set_aside, waiting, in_effect } = outcome_of(ranked)
   kinship = graph.kinship()
   (person_of, members) = group_entries(entries, kinship)
   details = latest_details(ranked, person_of, members)
@@ -116,6 +134,7 @@ fn number_entries(ranked: [read Edit]) -> Map<Entry, Size> {
 
 // What became of the edits. The graph has the links and merges among those in effect.
 data Outcome {
+  entries: List<Entry>,  // In the order of their numbers in the graph.
   graph: Lineage,
   set_aside: List<SetAside>,
   waiting: List<EditId>,
@@ -123,13 +142,19 @@ data Outcome {
 }
 
 // The earlier edit goes in first, so it's always the later one that's set aside.
-fn apply(ranked: [read Edit], numbers: Map<Entry, Size>, entries: [Entry]) -> Outcome {
+fn outcome_of(ranked: [read Edit]) -> Outcome {
   proved require is_ranked(ranked)
-  proved require every entry: Entry { numbers.has(entry) == is_added(ranked, entry) }
-  proved require every entry, number in numbers { entries.get(number) == entry }
-  claim accounts_for(ranked, result.in_effect, result.set_aside, result.waiting)
-  claim is_graph_of(result.graph.steps_from, result.in_effect, entries)
+  claim every entry: Entry { result.entries.has(entry) == is_added(ranked, entry) }
+  claim every a in 0..result.entries.size {
+    every b in 0..a { result.entries[a] != result.entries[b] }
+  }
 
+  claim accounts_for(ranked, result.in_effect, result.set_aside, result.waiting)
+  claim is_graph_of(result.graph.steps_from, result.in_effect, result.entries)
+
+  numbers = number_entries(ranked)
+  entries = numbers.keys()
+  prove every entry, number in numbers { entries.get(number) == entry }
   var graph = Lineage(entries.size), set_aside = List<SetAside>(), waiting = List<EditId>()
   spec var in_effect = List<Edit>()
   for cause, item in ranked {
@@ -173,7 +198,7 @@ fn apply(ranked: [read Edit], numbers: Map<Entry, Size>, entries: [Entry]) -> Ou
     }
   }
 
-  Outcome { graph, set_aside, waiting, in_effect: proof_only(in_effect) }
+  Outcome { entries, graph, set_aside, waiting, in_effect: proof_only(in_effect) }
 }
 
 // Returns the person that each entry belongs to, and the entries of each person.

@@ -45,11 +45,14 @@ pub fn reversals(before: History, after: History) -> List<Reversal> {
     }
   }
 
-  old_tree = Tree.of(before)
-  new_tree = Tree.of(after)
-  proof reversals_are_differences(before.edits, after.edits, old_tree, new_tree)
-  was_aside = set_aside_ids(old_tree)
-  is_aside = set_aside_ids(new_tree)
+  proof {
+    if Tree.of(before) returns was and Tree.of(after) returns now {
+      reversals_are_differences(before.edits, after.edits, was, now)
+    }
+  }
+
+  was_aside = set_aside_ids(before)
+  is_aside = set_aside_ids(after)
   changed = after.standing().filter(item => was_aside.has(item.id) != is_aside.has(item.id))
   found = changed.map(item => Reversal { item, is_now_set_aside: is_aside.has(item.id) })
   prove every reversal: Reversal {
@@ -58,10 +61,12 @@ pub fn reversals(before: History, after: History) -> List<Reversal> {
         and reversal.is_now_set_aside == is_aside.has(reversal.item.id))
   }
 
-  prove if is_undo(before.edits, after.edits) and has_unique_ids(after.edits) {
+  prove if is_undo(before.edits, after.edits)
+      and has_unique_ids(after.edits)
+      and Tree.of(before) returns was
+      and Tree.of(after) returns now {
     every reversal: Reversal {
-      found.has(reversal)
-        == is_reversal(old_tree, new_tree, reversal.item, reversal.is_now_set_aside)
+      found.has(reversal) == is_reversal(was, now, reversal.item, reversal.is_now_set_aside)
     }
   }
 
@@ -79,8 +84,10 @@ pub proof fn undo_requests_make_undos(before: History, request: Request, made: E
   }
 }
 
-fn set_aside_ids(shown: Tree) -> Set<EditId> {
-  claim every id: EditId { result.has(id) == sets_aside(shown, id) }
+fn set_aside_ids(history: History) -> Set<EditId> {
+  claim if Tree.of(history) returns shown {
+    every id: EditId { result.has(id) == sets_aside(shown, id) }
+  }
 
-  Set.of(shown.set_aside.map(aside => aside.id))
+  Set.of(tree.idle_edits(history).set_aside.map(aside => aside.id))
 }

@@ -54,7 +54,7 @@ pub fn of_person(history: History, entry: Entry, field: Str) -> List<Value> {
     return found
   }
 
-  person_of = Tree.of(history).person_of
+  person_of = tree.person_numbers(history)
   given_to(history, field, other => person_of.get(other) == person_of.get(entry))
 }
 
