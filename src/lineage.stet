@@ -19,10 +19,16 @@ spec fn fits(step: Step, generations: [Int]) -> Bool {
 
 // Each entry has a generation, which is the same across a merge and rises along a link. That shows
 // that there's no loop, and saves looking for one where a new step fits.
-pub type Lineage { pub readonly steps_from: List<List<Step>>, generations: List<Int> }
-  claim @generations.size == @steps_from.size
+pub type Lineage {
+  pub readonly steps_from: List<List<Step>>,
+  generations: List<Int>,
+  has_step_in: List<Bool>,
+}
+  claim @generations.size == @steps_from.size and @has_step_in.size == @steps_from.size
   claim every from, steps in @steps_from {
-    every step in steps { step.from == from and fits(step, @generations) }
+    every step in steps {
+      step.from == from and fits(step, @generations) and @has_step_in[step.to]
+    }
   }
   claim every steps in @steps_from {
     every step in steps {
@@ -52,6 +58,7 @@ pub fn Lineage.new(entry_count: Size) -> Lineage {
   Lineage {
     steps_from: List.filled(entry_count, List<Step>()),
     generations: List.filled(entry_count, 0),
+    has_step_in: List.filled(entry_count, false),
   }
 }
 
@@ -198,6 +205,11 @@ pub fn Lineage.add(edit self, tie: Step) -> List<Step>? {
     }
   }
 
+  // A family is often traced backward, and then the parent can move up without disturbing anyone.
+  if tie.bond == :parent_of and not @has_step_in[tie.from] {
+    @generations[tie.from] = min(@generations[tie.from], @generations[tie.to] - 1)
+  }
+
   // One of a merge's two steps always fits, so only the other could begin a loop.
   is_backward = tie.bond == :same_as and @generations[tie.from] < @generations[tie.to]
   step = if is_backward { tie.reversed() } else { tie }
@@ -208,7 +220,12 @@ pub fn Lineage.add(edit self, tie: Step) -> List<Step>? {
   }
 
   @steps_from[tie.from].push(tie)
-  if tie.bond == :same_as { @steps_from[tie.to].push(tie.reversed()) }
+  @has_step_in[tie.to] = true
+  if tie.bond == :same_as {
+    @steps_from[tie.to].push(tie.reversed())
+    @has_step_in[tie.from] = true
+  }
+
   if is_early { push_down(@steps_from, edit @generations, step) }
   none
 }

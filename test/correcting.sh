@@ -62,14 +62,14 @@ write_scripts 15 cat
 limit=$((10#$(time_of merged) * 10 / 1000 + 1))
 
 code=0
-for order in reverse cat; do
-  write_scripts 15 $order
+for tree in "15 reverse" "15 cat" "750 reverse"; do
+  write_scripts $tree
   for script in pruned separated looped; do
     if (ulimit -t $limit; "$PROGRAM" run $script > out); then
       # Every request made an edit.
       test "$(grep -c '^[a-z]*#' out)" = "$(grep : $script | grep -vc show)"
     else
-      echo "$script, with links in the order of $order: didn't finish in $limit seconds"
+      echo "$script, in generations and order of $tree: didn't finish in $limit seconds"
       code=1
     fi
   done
