@@ -571,11 +571,19 @@ fn merges_between(history: History, first: Entry, second: Entry) -> List<EditId>
   claim parts(standing_in(history.edits), result, first, second)
   claim if result.is_empty() { not are_joined(standing_in(history.edits), first, second) }
 
-  Idle { set_aside, waiting } = tree.idle_edits(history)
-  idle = Set.of(waiting + set_aside.map(aside => aside.id))
-  merges = history.standing()
-    .filter(item => item.change is :merge(_, _))
-    .sorted_by(merge => idle.has(merge.id))
+  var merges = history.standing().filter(item => item.change is :merge(_, _))
+
+  // It's slow to find which are in effect, and a pair that has just one merge leaves no choice.
+  own_count = merges.count(item => {
+    item.change is :merge(a, b) and (a == first or a == second or b == first or b == second)
+  })
+
+  if own_count > 1 {
+    Idle { set_aside, waiting } = tree.idle_edits(history)
+    idle = Set.of(waiting + set_aside.map(aside => aside.id))
+    merges.sort_by(merge => idle.has(merge.id))
+  }
+
   picked = pick_merges(merges, first, second)
   proof only_merges_matter(merges, standing_in(history.edits), picked, first, second)
   picked
