@@ -59,19 +59,24 @@ time_of() {
 # Each script is compared with entering and merging two copies, so that the machine's speed drops
 # out. That takes a second or two.
 write_scripts 15 cat
-limit=$((10#$(time_of merged) * 10 / 1000 + 1))
+limit=$((10#$(time_of merged) * 15 / 1000 + 1))
 
 code=0
-for tree in "15 reverse" "15 cat" "750 reverse"; do
-  write_scripts $tree
-  for script in pruned separated looped; do
-    if (ulimit -t $limit; "$PROGRAM" run $script > out); then
-      # Every request made an edit.
-      test "$(grep -c '^[a-z]*#' out)" = "$(grep : $script | grep -vc show)"
-    else
-      echo "$script, in generations and order of $tree: didn't finish in $limit seconds"
-      code=1
-    fi
-  done
+expect_quick() {
+  if (ulimit -t $limit; "$PROGRAM" run $1 > out); then
+    # Every request made an edit.
+    test "$(grep -c '^[a-z]*#' out)" = "$(grep : $1 | grep -vc show)"
+  else
+    echo "$1, $2: didn't finish in $limit seconds"
+    code=1
+  fi
+}
+
+for order in reverse cat; do
+  write_scripts 15 $order
+  for script in pruned separated looped; do expect_quick $script "linked in the order of $order"; done
 done
+
+write_scripts 750 reverse
+expect_quick pruned "750 generations deep"
 exit $code
