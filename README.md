@@ -26,6 +26,9 @@ It exits with 1 for a mistake in a script, 2 for a wrong option or an unreadable
 `run` reads a file, or standard input. Words are quoted as in a shell, and `#` begins a comment.
 Ann's entry `tom` is `ann/tom` to everyone, and she can leave off the `ann/`.
 
+**Put double quotes around anything with an apostrophe,** as in `"O'Brien-O'Neil"`. Without them, two
+apostrophes vanish, and a single one stops the script.
+
 | Command | What it does |
 |-|-|
 | `relatives ann bo cy` | Names the copies. This comes first |
@@ -54,7 +57,8 @@ aside. Its confirmation lists both kinds together, in order of rank:
 
 A merge, or two relatives who set the same detail while apart, can leave a person with values that
 disagree. `show` gives the latest, and then the dispute. `disputes` says which edits gave the values,
-and `log` marks each that differs from the one shown, as in `[born disputed by bo#2]`.
+and `log` marks each that differs from the one shown, as in `[born disputed by bo#2]`. A value that's
+been replaced is marked with the latest edit that replaces it, as in `[born replaced by ann#3]`.
 
     Granny (ann/ada = bo/granny)
       born: about 1900
@@ -65,6 +69,10 @@ and `log` marks each that differs from the one shown, as in `[born disputed by b
 one if several did. So a separation won't leave Ada with Granny's date. A plain `set` settles a dispute
 too, and stays with the entry that it named.
 
+**Values that look alike can differ,** since they're compared byte by byte. `Renée` with one character
+for `é` isn't `Renée` with a combining accent, and a tab or a direction mark is printed as `�`. If
+`choose` refuses a value as it's printed, use `set`.
+
 A removed entry is gone from `show` and `disputes`, and `log` marks its values, as in
 `[removed by ann#4]`. But if Bo links or merges Tom, or sets one of his details, before he hears that
 Ann removed him, Tom stays on every copy, and `show` says why. Anyone can then remove him again.
@@ -72,9 +80,18 @@ Ann removed him, Tom stays on every copy, and `show` says why. Anyone can then r
     Held back: ann#3 remove ann/tom
       It would take away bo#1 set ann/tom born 1901
 
+To keep him, set any of his details, even to the value that it has. That cancels the removals of him
+that your copy has, and so does a `choose` that's printed with his entry, separating him, or withdrawing
+one of his links. The confirmation ends with those removals, and `log` marks them `[canceled by ann#4]`.
+
+    ann#4 set ann/tom name Tom
+      Now canceled: ann#3 remove ann/tom
+
 ## How it decides
 - **Rank.** Edits are ordered by Lamport time, and then by their author's name, so an edit ranks
   after all that its author had seen. A copy works out its tree from its edits in that order.
+  **Rank isn't the order in which things happened.** Someone who has long been offline can make an edit
+  today that ranks before yours of last month, so their new link can set your old one aside.
 - **Conflicts.** For a detail, the later edit wins, among all the entries of a merged person. For a
   loop, the earlier edits stand, and the one that would close it is set aside until the loop is gone.
 - **Disputes.** A set records which values of that detail its author had for that person, and
@@ -84,8 +101,10 @@ Ann removed him, Tom stays on every copy, and `show` says why. Anyone can then r
   A change to a merged person stays with the entry that it named.
 - **Removing.** A removal records which of the entry's values its author had. The entry is gone while
   no link or merge names it, and each of its values is replaced by a removal or by a set on that entry.
-  So an unlink can let a held-back removal take effect. A separation has to give both entries back, so
-  it cancels the removals of them that its author had.
+  So a removal never wins over an edit that its author hadn't seen.
+- **Canceling.** An unlink cancels the removals of each entry that its links name, a separation those
+  of its two entries, and a set or a choice those of its own. Each cancels only removals that its author
+  had, so one that's still on its way can take the entry once nothing holds it back.
 - **Catching up.** A new edit is sent to every peer once. On each tick, a copy also tells one peer,
   in turn, how many edits it has from each author, and the peer sends the rest.
 
@@ -97,7 +116,7 @@ a tree use, and src/removal.stet defines when an entry is gone. The proofs share
 - They cover the calls that return, so none rules out a panic.
 - They stop at the edits, trees and lists that a copy works out. Reading a script, printing, and which
   reason a refusal gives are only tested.
-- Parts of 3, 4, 7, 8, 9 and 12 suppose that a copy's edits are well formed: no two have the same number,
+- Parts of 3, 4, 7, 8, 9, 12 and 14 suppose that a copy's edits are well formed: no two have the same number,
   only links and merges are withdrawn, and no removal is canceled before it's made. That this holds
   for edits from peers is only tested.
 
@@ -132,8 +151,7 @@ Within those limits:
    If the tree has both entries, it's refused just when there's no such link. `unlink a b` never
    withdraws a `link b a` of two different entries.
 8. The list of what an `unlink` or a `separate` changed has just the edits that went from set aside to
-   in effect, or the other way. Each is there once, marked the right way and in order of rank. The list
-   leaves out removals, so it doesn't tell you if an `unlink` has let one take an entry away. That it's
+   in effect, or the other way. Each is there once, marked the right way and in order of rank. That it's
    made from the right copy's edits, and only once the undo is confirmed, is only tested.
 9. Once its entry has arrived, each value is shown, or is listed in a dispute, or is replaced by a later
    edit on the same person. If its entry is gone, a removal of that entry or a later set on it replaces it.
@@ -151,14 +169,22 @@ Within those limits:
     That everyone else keeps the same details, disputes and links is only tested.
 13. `remove` is refused just when the copy lacks the entry, the entry is gone, or a link or a merge that
     hasn't been withdrawn names it.
+14. The edit that any request but `remove` makes leaves every entry in its author's tree.
+15. A new edit cancels just the removals that its author's copy had, and that weren't yet canceled, of
+    the entries that "Canceling" gives above. A link or a merge cancels none. The list of them has just
+    the removals that are canceled now and weren't before, in order of rank. That the confirmation
+    prints that list, and prints it last, is only tested.
+16. For each value, the edit that's found to replace it is the latest `set` or `choose` on the same person
+    that does, and none is found if none does. Which remark `log` then prints is only tested.
 
 `set` is refused just when the copy lacks the entry, the entry is gone, or the detail's name is empty,
 `parent` or `child`.
 
 ## What's only tested
-- The order of rank, and reading which edits an unlink or a separation lists. The proofs take both
-  from the code.
-- That a journal from before there were disputes, or removals, still opens.
+- The order of rank, and reading which edits an edit withdraws or cancels. The proofs take both from
+  the code.
+- That a journal from before there were disputes, or removals, still opens, and that an `unlink`, a `set`
+  or a `choose` that was saved before those could cancel removals cancels none.
 - Which of several merges in a chain `separate` prefers, and that `add`, `link` and `merge` are
   refused only when they should be. Refusing a loop, `unlink`, what an undo prints, disputes, `choose`,
   `remove` and the tree itself are compared with a plain model of the rules, on random histories. The
@@ -177,7 +203,11 @@ removals, so `check` doesn't try them.
 Each request looks through all of a copy's edits, so a script's time grows with the square of its
 length. One that enters 3,000 people takes under a second, 10,000 about ten seconds, and 30,000
 about two minutes. A `set` or a `choose` on a merged person takes about as long as two merges.
-`show`, `log`, `disputes`, `unlink`, `separate` and a link or a merge that might close a loop work
-out the whole tree, which is much slower. So does a `set` or a `choose` if another entry has that
-detail, and a merge among them might be set aside or waiting. Disks are simulated too: nothing is
-kept between runs.
+`show`, `log`, `disputes`, `unlink`, `separate` and a link or a merge that might close a loop go
+through every link and merge, which takes a few milliseconds for 3,000 people, in whatever order they
+were entered. So does a `set` or a `choose` if another entry has that detail, and a merge among them
+might be set aside or waiting. Separating two merged copies of 1,500 takes about five seconds, or
+twenty if they have six details each, or if hundreds of their merges are set aside. Forty relatives
+who entered 100 people each while apart catch up in about three seconds on a faultless network.
+
+Disks are simulated too: nothing is kept between runs.
