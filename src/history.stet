@@ -121,7 +121,6 @@ pub fn History.unseen(self, items: [Edit]) -> List<Edit> {
 
     invariant has_no_ties(found)
 
-    proof one_more_comes_first(items[..done], item)
     prove items[..done] + [item] == items[..done + 1]
     if ranks.add((item.id, item.time)) and not @has(item) { found.push(item) }
   }
@@ -144,9 +143,7 @@ fn in_order(take held: List<Edit>, take fresh: List<Edit>) -> List<Edit> {
 
   var all = held
   all.append(fresh)
-  spec unsorted = all
   all.sort_with((a, b) => ranks_before(a, b))
-  proof permutation_distinct(all, unsorted, item => (item.id, item.time))
   all
 }
 

@@ -76,7 +76,6 @@ pub fn encode(items: [Edit]) -> List<u8> {
     records.extend(body)
     proof {
       record = records[before.size..]
-      prove record.be32(0) == u32(body.size) and record[header_size..] == body
       appending_adds_records(before, record)
     }
   }

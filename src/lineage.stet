@@ -259,8 +259,6 @@ fn push_down(steps_from: [List<Step>], edit generations: List<Int>, added: Step)
 
   var pending: List<Step> = [added]
   while pending.pop() is some(step) {
-    invariant generations.size == steps_from.size
-    invariant every other in pending { holds(steps_from, other) }
     invariant every other: Step {
       if holds(steps_from, other) { leads_on(other, generations) or pending.has(other) }
     }
@@ -478,11 +476,7 @@ fn Lineage.find_people(self) -> (List<Size>, List<Size>) {
     person_of[first] = person
     var pending: List<Size> = [first]
     while pending.pop() is some(here) {
-      invariant starts_each_person(first_entries, person_of)
       invariant every entry in pending { entry < person_of.size and person_of[entry] == person }
-      invariant every step: Step {
-        if holds(@steps_from, step) { is_followed(step, person_of) or pending.has(step.from) }
-      }
 
       for index, step in @steps_from[here] {
         invariant person_of[here] == person

@@ -158,14 +158,13 @@ fn outcome_of(ranked: [read Edit]) -> Outcome {
   var graph = Lineage(entries.size), set_aside = List<SetAside>(), waiting = List<EditId>()
   spec var in_effect = List<Edit>()
   for cause, item in ranked {
-    invariant graph.steps_from.size == entries.size
     invariant has_causes(graph.steps_from, ranked[..cause], in_effect, entries)
     invariant has_steps_for(graph.steps_from, in_effect, entries)
-    invariant in_effect.size <= cause
     invariant every done in in_effect {
       ranked[..cause].has(done) and not has_to_wait(ranked, done)
     }
 
+    // Each edit so far is in one of the three lists, and each list has only what belongs there.
     invariant every done in ranked[..cause] {
       if has_to_wait(ranked, done) {
         waiting.has(done.id)

@@ -64,12 +64,6 @@ pub proof fn other_edits_change_no_fate(a: [Edit], b: [Edit], entry: Entry) {
   require every item: Edit { bears_on(a, item, entry) == bears_on(b, item, entry) }
   claim is_gone(a, entry) == is_gone(b, entry)
 
-  prove every item: Edit {
-    every field: Text {
-      is_superseded(a, item, entry, field) == is_superseded(b, item, entry, field)
-    }
-  }
-
   prove has_no_value_left(a, entry) == has_no_value_left(b, entry)
 }
 
@@ -79,13 +73,4 @@ pub proof fn untied_entry_stays(before: [Edit], after: [Edit], made: Edit, entry
   require every item in before { ranks_before(item, made) }
   require is_present(before, entry), not has_tie(before, entry)
   claim not is_gone(after, entry)
-
-  prove after.has(made) and every item in before { after.has(item) }
-
-  if made.change.assignment() is some(given) and given.entry == entry {
-    prove not is_superseded(after, made, entry, given.field)
-  } else {
-    prove if has_removal(after, entry) { has_removal(before, entry) }
-    prove if has_no_value_left(after, entry) { has_no_value_left(before, entry) }
-  }
 }

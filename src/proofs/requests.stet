@@ -170,7 +170,6 @@ proof fn third_entry_stays_merged(
   }
 
   rest = without(items, ids)
-  if merge.change is :merge(a, b) { meaning.one_more_merge(rest, merge, a, b) }
   if not any item in rest { item.change is :merge(a, b) and (a == entry or b == entry) } {
     meaning.only_merges_join(rest, other => if other == entry { 1 } else { 0 })
   }
@@ -197,9 +196,9 @@ proof fn entry_stays(before: [Edit], after: [Edit], made: Edit, entry: Entry) {
   require are_canceled_by(before, made.cancels(), made.change), is_added(standing_in(before), entry)
   claim is_added(standing_in(after), entry)
 
-  prove after.has(made) and every item in before { after.has(item) }
   prove not is_gone(before, entry)
 
+  // Its removals are canceled, or a link or a merge still names it, or a value still keeps it.
   if keeps(before, made.change, entry) {
     prove not removal.has_removal(after, entry)
   } else if has_tie(before, entry) {
