@@ -3,13 +3,22 @@ import server/scenarios { CommandResult, run_command }
 import ./audit { Copies }
 import ./faults { FaultyCopies }
 
+with scenarios
+
 fn with_tool(scene: fn()) { scenarios.run(main, autostart: false, scene) }
+
+// Expects the script to run to its end, and to print just this.
+fn expect_output(input: Str, stdout: Str) {
+  with_tool(() => {
+    expect run_command("run", input: input) == CommandResult { stdout }
+  })
+}
 
 fn mistake(message: Str) -> CommandResult {
   CommandResult { exit_code: 1, stderr: "family-tree: {message}\n" }
 }
 
-test "a script's mistakes stop it, and name the line" with scenarios {
+test "a script's mistakes stop it, and name the line" {
   with_tool(() => {
     expect run_command("run", input: "\nsettle\n")
       == mistake("line 2: a script begins with `relatives NAME...`")
@@ -24,7 +33,7 @@ test "a script's mistakes stop it, and name the line" with scenarios {
   })
 }
 
-test "refusals and crashes are reported, and the script goes on" with scenarios {
+test "refusals and crashes are reported, and the script goes on" {
   input = """
     relatives ann bo
     ann: add tom Tom
@@ -78,13 +87,10 @@ test "refusals and crashes are reported, and the script goes on" with scenarios 
       bo: offline, 0 edits
 
     """
-  with_tool(() => {
-    expect run_command("run", input: input) == CommandResult { stdout }
-  })
+  expect_output(input, stdout)
 }
 
-test "a crash stops a copy until it restarts, which calls off a crash that's planned"
-    with scenarios {
+test "a crash stops a copy until it restarts, which calls off a crash that's planned" {
   input = """
     relatives ann
     ann: crash saving 50
@@ -93,13 +99,10 @@ test "a crash stops a copy until it restarts, which calls off a crash that's pla
     ann: restart
     ann: add tom Tom
     """
-  with_tool(() => {
-    expect run_command("run", input: input)
-      == CommandResult { stdout: "ann's copy is down.\nann#1 add ann/tom Tom\n" }
-  })
+  expect_output(input, "ann's copy is down.\nann#1 add ann/tom Tom\n")
 }
 
-test "a name can't send control codes to the terminal" with scenarios {
+test "a name can't send control codes to the terminal" {
   with_tool(() => {
     shown = run_command("run", input: "relatives ann\nann: add tom $'T\\x1bm'\nann: show\n").stdout
     expect shown.ends_with("  T\u{fffd}m (ann/tom)\n")
@@ -109,7 +112,7 @@ test "a name can't send control codes to the terminal" with scenarios {
 const duplicate_example: [u8] = embed "../examples/duplicate.txt"
 const loop_example: [u8] = embed "../examples/loop.txt"
 
-test "the examples end the same way whatever the network does" (seed: Int) with scenarios {
+test "the examples end the same way whatever the network does" (seed: Int) {
   files: [(Str, [u8])] = [("duplicate", duplicate_example), ("loop", loop_example)]
   scenarios.run(main, autostart: false, files: files, () => {
     separated = run_command("run duplicate --seed={seed}").stdout
@@ -124,7 +127,7 @@ test "the examples end the same way whatever the network does" (seed: Int) with 
   })
 }
 
-test "check counts the edits that the invented script makes" with scenarios {
+test "check counts the edits that the invented script makes" {
   with_tool(() => {
     checked = run_command("check --seed 5 --runs 1 --steps 60")
     expect checked.exit_code == 0
@@ -147,7 +150,7 @@ fn check_counts(options: Str) -> List<Int> {
     )
 }
 
-test "check runs a new script for each seed, and counts what happened in them" with scenarios {
+test "check runs a new script for each seed, and counts what happened in them" {
   with_tool(() => {
     (first, second) = (check_counts("--seed 5 --runs 1"), check_counts("--seed 6 --runs 1"))
     expect first != second and first.all(count => count > 0)
@@ -160,8 +163,7 @@ test "check runs a new script for each seed, and counts what happened in them" w
   })
 }
 
-test "check exits with 3 if a copy is left behind"
-    with scenarios, Copies = FaultyCopies { fault: :deaf } {
+test "check exits with 3 if a copy is left behind" with Copies = FaultyCopies { fault: :deaf } {
   stdout = """
     A rule is broken after command 71: bo is still missing edits.
     For the script: invent --seed=5 --relatives=3 --steps=60
@@ -172,16 +174,12 @@ test "check exits with 3 if a copy is left behind"
   })
 }
 
-test "settle waits for an edit that was sent before every message began to be lost" with scenarios {
-  with_tool(() => {
-    expect run_command(
-      "run",
-      input: "relatives ann bo\nann: add tom Tom\nnetwork loss=100\nsettle\n",
-    ) == CommandResult { stdout: "ann#1 add ann/tom Tom\nSettled after 1 tick: ann, bo.\n" }
-  })
+test "settle waits for an edit that was sent before every message began to be lost" {
+  input = "relatives ann bo\nann: add tom Tom\nnetwork loss=100\nsettle\n"
+  expect_output(input, "ann#1 add ann/tom Tom\nSettled after 1 tick: ann, bo.\n")
 }
 
-test "status counts a message to a copy that's down as lost" with scenarios {
+test "status counts a message to a copy that's down as lost" {
   input = "relatives ann bo\nbo: crash\nann: add tom Tom\nwait 5\nstatus\n"
   with_tool(() => {
     expect run_command("run", input: input).stdout.lines()[1]
@@ -189,7 +187,7 @@ test "status counts a message to a copy that's down as lost" with scenarios {
   })
 }
 
-test "links that were unlinked from a merged person don't return with a separation" with scenarios {
+test "links that were unlinked from a merged person don't return with a separation" {
   input = """
     relatives ann
     ann: add ada Ada
@@ -217,12 +215,10 @@ test "links that were unlinked from a merged person don't return with a separati
       Tom (ann/tom)
 
     """
-  with_tool(() => {
-    expect run_command("run", input: input) == CommandResult { stdout }
-  })
+  expect_output(input, stdout)
 }
 
-test "a detail can't be called parent or child, or have no name" with scenarios {
+test "a detail can't be called parent or child, or have no name" {
   input = """
     relatives ann
     ann: add tom Tom
@@ -249,13 +245,10 @@ test "a detail can't be called parent or child, or have no name" with scenarios 
         godparent: Ada
 
     """
-  with_tool(() => {
-    expect run_command("run", input: input) == CommandResult { stdout }
-  })
+  expect_output(input, stdout)
 }
 
-test "a separation gives back the link that a mistaken merge set aside, and says so"
-    with scenarios {
+test "a separation gives back the link that a mistaken merge set aside, and says so" {
   input = """
     relatives ann bo
     ann: add sr "John Reed"
@@ -289,12 +282,10 @@ test "a separation gives back the link that a mistaken merge set aside, and says
         parent: John Reed (ann/sr)
 
     """
-  with_tool(() => {
-    expect run_command("run", input: input) == CommandResult { stdout }
-  })
+  expect_output(input, stdout)
 }
 
-test "an undo doesn't list what it withdraws, and its peers list nothing" with scenarios {
+test "an undo doesn't list what it withdraws, and its peers list nothing" {
   input = """
     relatives ann bo cy
     ann: add sr John
@@ -330,12 +321,10 @@ test "an undo doesn't list what it withdraws, and its peers list nothing" with s
         parent: John (ann/sr)
 
     """
-  with_tool(() => {
-    expect run_command("run", input: input) == CommandResult { stdout }
-  })
+  expect_output(input, stdout)
 }
 
-test "an undo lists what it brings back and what it pushes aside" with scenarios {
+test "an undo lists what it brings back and what it pushes aside" {
   input = """
     relatives ann bo
     ann: add ada Ada
@@ -376,12 +365,10 @@ test "an undo lists what it brings back and what it pushes aside" with scenarios
         child: Addie (ann/addie)
 
     """
-  with_tool(() => {
-    expect run_command("run", input: input) == CommandResult { stdout }
-  })
+  expect_output(input, stdout)
 }
 
-test "an undo lists nothing until it's confirmed, nor an edit that stays set aside" with scenarios {
+test "an undo lists nothing until it's confirmed, nor an edit that stays set aside" {
   input = """
     relatives ann bo cy
     ann: add tom Tom
@@ -417,12 +404,10 @@ test "an undo lists nothing until it's confirmed, nor an edit that stays set asi
       ann#4 unlink ann/tom ann/thomas, withdrawing ann#3
 
     """
-  with_tool(() => {
-    expect run_command("run", input: input) == CommandResult { stdout }
-  })
+  expect_output(input, stdout)
 }
 
-test "an undo that's saved but not confirmed lists nothing, even after a restart" with scenarios {
+test "an undo that's saved but not confirmed lists nothing, even after a restart" {
   input = """
     relatives ann bo
     ann: add ada Ada
@@ -443,8 +428,7 @@ test "an undo that's saved but not confirmed lists nothing, even after a restart
   })
 }
 
-test "details that were set apart are disputed until someone who has them all sets one"
-    with scenarios {
+test "details that were set apart are disputed until someone who has them all sets one" {
   input = """
     relatives ann bo cy
     ann: add tom Tom
@@ -500,12 +484,10 @@ test "details that were set apart are disputed until someone who has them all se
         home: York
 
     """
-  with_tool(() => {
-    expect run_command("run", input: input) == CommandResult { stdout }
-  })
+  expect_output(input, stdout)
 }
 
-test "a set settles a dispute, and stays with the entry that it named" with scenarios {
+test "a set settles a dispute, and stays with the entry that it named" {
   input = """
     relatives ann
     ann: add a Tom
@@ -543,13 +525,10 @@ test "a set settles a dispute, and stays with the entry that it named" with scen
         born: 1903
 
     """
-  with_tool(() => {
-    expect run_command("run", input: input) == CommandResult { stdout }
-  })
+  expect_output(input, stdout)
 }
 
-test "a choice stays with the entry that gave its value, through a separation and a new merge"
-    with scenarios {
+test "a choice stays with the entry that gave its value, through a separation and a new merge" {
   input = """
     relatives ann bo
     ann: add ada "Ada Louise Reed"
@@ -623,12 +602,10 @@ test "a choice stays with the entry that gave its value, through a separation an
       None.
 
     """
-  with_tool(() => {
-    expect run_command("run", input: input) == CommandResult { stdout }
-  })
+  expect_output(input, stdout)
 }
 
-test "an erasure can be disputed, and chosen" with scenarios {
+test "an erasure can be disputed, and chosen" {
   input = """
     relatives ann bo
     ann: add tom Tom
@@ -665,13 +642,10 @@ test "an erasure can be disputed, and chosen" with scenarios {
       Tom (ann/tom)
 
     """
-  with_tool(() => {
-    expect run_command("run", input: input) == CommandResult { stdout }
-  })
+  expect_output(input, stdout)
 }
 
-test "a choice is refused for the first reason that applies, or takes the latest entry"
-    with scenarios {
+test "a choice is refused for the first reason that applies, or takes the latest entry" {
   input = """
     relatives ann
     ann: add a Tom
@@ -727,12 +701,10 @@ test "a choice is refused for the first reason that applies, or takes the latest
     ann's copy is down.
 
     """
-  with_tool(() => {
-    expect run_command("run", input: input) == CommandResult { stdout }
-  })
+  expect_output(input, stdout)
 }
 
-test "two relatives who choose differently while apart have a new dispute" with scenarios {
+test "two relatives who choose differently while apart have a new dispute" {
   input = """
     relatives ann bo cy
     ann: add tom Tom
@@ -772,12 +744,10 @@ test "two relatives who choose differently while apart have a new dispute" with 
         born: 1902
 
     """
-  with_tool(() => {
-    expect run_command("run", input: input) == CommandResult { stdout }
-  })
+  expect_output(input, stdout)
 }
 
-test "a separation brings back a dispute that another entry's value had settled" with scenarios {
+test "a separation brings back a dispute that another entry's value had settled" {
   input = """
     relatives ann bo
     ann: add a Tom
@@ -820,12 +790,10 @@ test "a separation brings back a dispute that another entry's value had settled"
         born: 1900
 
     """
-  with_tool(() => {
-    expect run_command("run", input: input) == CommandResult { stdout }
-  })
+  expect_output(input, stdout)
 }
 
-test "a choice doesn't replace a value that its author hadn't seen" with scenarios {
+test "a choice doesn't replace a value that its author hadn't seen" {
   input = """
     relatives ann bo
     ann: add a Tom
@@ -867,12 +835,10 @@ test "a choice doesn't replace a value that its author hadn't seen" with scenari
       ann#6 choose ann/a born 1901
 
     """
-  with_tool(() => {
-    expect run_command("run", input: input) == CommandResult { stdout }
-  })
+  expect_output(input, stdout)
 }
 
-test "any request that names a removed entry is refused, and its tag stays taken" with scenarios {
+test "any request that names a removed entry is refused, and its tag stays taken" {
   input = """
     relatives ann bo
     ann: add tom Tom
@@ -932,13 +898,10 @@ test "any request that names a removed entry is refused, and its tag stays taken
       Tommy (bo/tom)
 
     """
-  with_tool(() => {
-    expect run_command("run", input: input) == CommandResult { stdout }
-  })
+  expect_output(input, stdout)
 }
 
-test "a removal is lost with a save that's cut off, and survives a crash once confirmed"
-    with scenarios {
+test "a removal is lost with a save that's cut off, and survives a crash once confirmed" {
   input = """
     relatives ann
     ann: add ada Ada
@@ -972,12 +935,10 @@ test "a removal is lost with a save that's cut off, and survives a crash once co
         born: 1900
 
     """
-  with_tool(() => {
-    expect run_command("run", input: input) == CommandResult { stdout }
-  })
+  expect_output(input, stdout)
 }
 
-test "a removed entry leaves every copy's tree, and stays in the log" with scenarios {
+test "a removed entry leaves every copy's tree, and stays in the log" {
   input = """
     relatives ann bo
     ann: add ada "Ada Reed"
@@ -1006,12 +967,10 @@ test "a removed entry leaves every copy's tree, and stays in the log" with scena
       ann#4 remove ann/tom
 
     """
-  with_tool(() => {
-    expect run_command("run", input: input) == CommandResult { stdout }
-  })
+  expect_output(input, stdout)
 }
 
-test "a removal takes the entry's disputes with it" with scenarios {
+test "a removal takes the entry's disputes with it" {
   input = """
     relatives ann bo
     ann: add tom Tom
@@ -1066,12 +1025,10 @@ test "a removal takes the entry's disputes with it" with scenarios {
       bo#5 remove ann/tom
 
     """
-  with_tool(() => {
-    expect run_command("run", input: input) == CommandResult { stdout }
-  })
+  expect_output(input, stdout)
 }
 
-test "an entry has to be unlinked and separated before it's removed" with scenarios {
+test "an entry has to be unlinked and separated before it's removed" {
   input = """
     relatives ann
     ann: add tom Tom
@@ -1129,12 +1086,10 @@ test "an entry has to be unlinked and separated before it's removed" with scenar
       ann#11 remove ann/may
 
     """
-  with_tool(() => {
-    expect run_command("run", input: input) == CommandResult { stdout }
-  })
+  expect_output(input, stdout)
 }
 
-test "the log names the later of two removals" with scenarios {
+test "the log names the later of two removals" {
   input = """
     relatives ann bo cy
     ann: add ada Ada
@@ -1162,12 +1117,10 @@ test "the log names the later of two removals" with scenarios {
       bo#1 remove ann/tom
 
     """
-  with_tool(() => {
-    expect run_command("run", input: input) == CommandResult { stdout }
-  })
+  expect_output(input, stdout)
 }
 
-test "show and log say what holds a removal back" with scenarios {
+test "show and log say what holds a removal back" {
   input = """
     relatives ann bo
     ann: add tom Tom
@@ -1223,12 +1176,10 @@ test "show and log say what holds a removal back" with scenarios {
       May (ann/may)
 
     """
-  with_tool(() => {
-    expect run_command("run", input: input) == CommandResult { stdout }
-  })
+  expect_output(input, stdout)
 }
 
-test "a separation gives back an entry whose removal the merge held back" with scenarios {
+test "a separation gives back an entry whose removal the merge held back" {
   input = """
     relatives ann bo
     ann: add tom Tom
@@ -1271,12 +1222,10 @@ test "a separation gives back an entry whose removal the merge held back" with s
       ann#4 remove ann/tom
 
     """
-  with_tool(() => {
-    expect run_command("run", input: input) == CommandResult { stdout }
-  })
+  expect_output(input, stdout)
 }
 
-test "correcting a link keeps an entry whose removal the link held back" with scenarios {
+test "correcting a link keeps an entry whose removal the link held back" {
   input = """
     relatives ann bo
     ann: add tom Tom
@@ -1326,13 +1275,10 @@ test "correcting a link keeps an entry whose removal the link held back" with sc
       bo#3 link ann/tom ann/mary
 
     """
-  with_tool(() => {
-    expect run_command("run", input: input) == CommandResult { stdout }
-  })
+  expect_output(input, stdout)
 }
 
-test "an unlink cancels the removals of both entries, even if another link would hold them back"
-    with scenarios {
+test "an unlink cancels the removals of both entries, even if another link would hold them back" {
   input = """
     relatives ann bo
     ann: add tom Tom
@@ -1396,13 +1342,10 @@ test "an unlink cancels the removals of both entries, even if another link would
       ann#9 remove ann/tom
 
     """
-  with_tool(() => {
-    expect run_command("run", input: input) == CommandResult { stdout }
-  })
+  expect_output(input, stdout)
 }
 
-test "an unlink cancels removals of the entries that its links name, and a separation says so too"
-    with scenarios {
+test "an unlink cancels removals of the entries that its links name, and a separation says so too" {
   input = """
     relatives ann bo
     ann: add tom Tom
@@ -1444,12 +1387,10 @@ test "an unlink cancels removals of the entries that its links name, and a separ
       May (ann/may)
 
     """
-  with_tool(() => {
-    expect run_command("run", input: input) == CommandResult { stdout }
-  })
+  expect_output(input, stdout)
 }
 
-test "an unlink doesn't cancel a removal that its author hadn't seen" with scenarios {
+test "an unlink doesn't cancel a removal that its author hadn't seen" {
   input = """
     relatives ann bo
     ann: add tom Tom
@@ -1480,12 +1421,10 @@ test "an unlink doesn't cancel a removal that its author hadn't seen" with scena
       bo#2 unlink ann/tom ann/may, withdrawing bo#1
 
     """
-  with_tool(() => {
-    expect run_command("run", input: input) == CommandResult { stdout }
-  })
+  expect_output(input, stdout)
 }
 
-test "a confirmation lists what it cancels after what it brings back" with scenarios {
+test "a confirmation lists what it cancels after what it brings back" {
   input = """
     relatives ann bo
     ann: add tom Tom
@@ -1523,12 +1462,10 @@ test "a confirmation lists what it cancels after what it brings back" with scena
         child: Tom (ann/tom)
 
     """
-  with_tool(() => {
-    expect run_command("run", input: input) == CommandResult { stdout }
-  })
+  expect_output(input, stdout)
 }
 
-test "a set calls off a held-back removal, and a link or a refused set doesn't" with scenarios {
+test "a set calls off a held-back removal, and a link or a refused set doesn't" {
   input = """
     relatives ann bo
     ann: add tom Tom
@@ -1585,12 +1522,10 @@ test "a set calls off a held-back removal, and a link or a refused set doesn't" 
       ann#6 set ann/tom home York
 
     """
-  with_tool(() => {
-    expect run_command("run", input: input) == CommandResult { stdout }
-  })
+  expect_output(input, stdout)
 }
 
-test "a choice cancels just the removals of the entry that it's printed with" with scenarios {
+test "a choice cancels just the removals of the entry that it's printed with" {
   input = """
     relatives ann bo
     ann: add ada Ada
@@ -1629,12 +1564,10 @@ test "a choice cancels just the removals of the entry that it's printed with" wi
       bo#2 choose ann/ada name Ada
 
     """
-  with_tool(() => {
-    expect run_command("run", input: input) == CommandResult { stdout }
-  })
+  expect_output(input, stdout)
 }
 
-test "the log names the latest edit that really replaced a value" with scenarios {
+test "the log names the latest edit that really replaced a value" {
   input = """
     relatives ann bo
     ann: add tom Tom
@@ -1680,12 +1613,10 @@ test "the log names the latest edit that really replaced a value" with scenarios
       ann#5 choose ann/tom born 1903
 
     """
-  with_tool(() => {
-    expect run_command("run", input: input) == CommandResult { stdout }
-  })
+  expect_output(input, stdout)
 }
 
-test "the log doesn't say that a canceled removal removed an entry" with scenarios {
+test "the log doesn't say that a canceled removal removed an entry" {
   input = """
     relatives ann bo cy
     ann: add tom Tom
@@ -1721,7 +1652,5 @@ test "the log doesn't say that a canceled removal removed an entry" with scenari
       bo#2 unlink ann/tom ann/may, withdrawing bo#1
 
     """
-  with_tool(() => {
-    expect run_command("run", input: input) == CommandResult { stdout }
-  })
+  expect_output(input, stdout)
 }
