@@ -105,3 +105,27 @@ test "check exits with 3 if a copy is left behind" with Copies = FaultyCopies { 
     expect run_command("check --seed 5 --steps 60") == CommandResult { exit_code: 3, stdout }
   })
 }
+
+test "apostrophes need quotes, and what's printed before a mistake stays" {
+  input = """
+    relatives ann
+    ann: add pat "O'Brien-O'Neil"  # Quoted, so the apostrophes stay.
+    ann: add sam O'Brien-O'Neil
+    ann: show
+
+    ann: marry pat sam
+    ann: show
+    """
+  stdout = """
+    ann#1 add ann/pat 'O'\\''Brien-O'\\''Neil'
+    ann#2 add ann/sam OBrien-ONeil
+    ann's tree, from 2 edits:
+      O'Brien-O'Neil (ann/pat)
+      OBrien-ONeil (ann/sam)
+
+    """
+  with_tool(() => {
+    result = run_command("run", input: input)
+    expect result.exit_code == 1 and result.stdout == stdout and result.stderr.contains("line 6")
+  })
+}

@@ -85,3 +85,79 @@ test "status counts a message to a copy that's down as lost" {
       == "Tick 5: 6 messages sent, 0 repeated, 5 lost, 0 delivered."
   })
 }
+
+test "a copy that crashes on one message loses the rest of that tick's" {
+  input = """
+    relatives ann bo cy
+    bo: crash saving 100
+    ann: add ada Ada
+    ann: add tom Tom
+    ann: link ada tom
+    wait 1
+    status
+    bo: restart
+    bo: log
+    network loss=100
+    settle
+    """
+  stdout = """
+    ann#1 add ann/ada Ada
+    ann#2 add ann/tom Tom
+    ann#3 link ann/ada ann/tom
+    bo crashed while saving edits from a peer.
+    Tick 1: 8 messages sent, 0 repeated, 2 lost, 4 delivered.
+      ann: online, 3 edits
+      bo: online, down
+      cy: online, 3 edits
+    bo's log:
+      ann#1 add ann/ada Ada
+    Can't settle: every message is lost.
+
+    """
+  expect_output(input, stdout)
+}
+
+test "a save that's cut off keeps the edits that were written whole" {
+  input = """
+    relatives ann bo
+    ann: offline
+    ann: add ada Ada
+    ann: add eve Eve
+    ann: add may May
+    ann: add tom Tom
+    ann: online
+    bo: crash saving 60
+    settle
+    bo: restart
+    bo: show
+    bo: crash saving 100
+    bo: link ann/ada ann/eve
+    bo: restart
+    bo: set ann/eve born 1930
+    settle
+    ann: log
+    """
+  stdout = """
+    ann#1 add ann/ada Ada
+    ann#2 add ann/eve Eve
+    ann#3 add ann/may May
+    ann#4 add ann/tom Tom
+    bo crashed while saving edits from a peer.
+    Settled after 3 ticks: ann.
+    bo's tree, from 2 edits:
+      Ada (ann/ada)
+      Eve (ann/eve)
+    bo crashed while saving, so the edit isn't confirmed.
+    bo#2 set ann/eve born 1930
+    Settled after 2 ticks: ann, bo.
+    ann's log:
+      ann#1 add ann/ada Ada
+      ann#2 add ann/eve Eve
+      ann#3 add ann/may May
+      bo#1 link ann/ada ann/eve
+      ann#4 add ann/tom Tom
+      bo#2 set ann/eve born 1930
+
+    """
+  expect_output(input, stdout)
+}

@@ -344,3 +344,57 @@ test "show and log say what holds a removal back" {
     """
   expect_output(input, stdout)
 }
+
+test "edits wait for their entry, and a link that's waiting stops a removal" {
+  input = """
+    relatives ann bo
+    ann: add tom Tom
+    settle
+    network loss=100
+    bo: add may May
+    bo: add sue Sue
+    network
+    bo: link ann/tom may
+    bo: set may born 1930
+    bo: remove sue
+    wait 1
+    ann: show
+    ann: log
+    ann: remove tom
+    ann: unlink tom bo/may
+    settle
+    ann: show
+    """
+  stdout = """
+    ann#1 add ann/tom Tom
+    Settled after 1 tick: ann, bo.
+    bo#1 add bo/may May
+    bo#2 add bo/sue Sue
+    bo#3 link ann/tom bo/may
+    bo#4 set bo/may born 1930
+    bo#5 remove bo/sue
+    ann's tree, from 4 edits:
+      Tom (ann/tom)
+      Waiting for an entry to arrive: bo#3 link ann/tom bo/may
+      Waiting for an entry to arrive: bo#4 set bo/may born 1930
+      Waiting for an entry to arrive: bo#5 remove bo/sue
+    ann's log:
+      ann#1 add ann/tom Tom
+      bo#3 link ann/tom bo/may [waiting for an entry to arrive]
+      bo#4 set bo/may born 1930 [waiting for an entry to arrive]
+      bo#5 remove bo/sue [waiting for an entry to arrive]
+    ann's copy refuses:
+      ann/tom still has a link or a merge.
+    ann's copy refuses:
+      This copy has no entry bo/may.
+    Settled after 1 tick: ann, bo.
+    ann's tree, from 6 edits:
+      Tom (ann/tom)
+        child: May (bo/may)
+      May (bo/may)
+        born: 1930
+        parent: Tom (ann/tom)
+
+    """
+  expect_output(input, stdout)
+}

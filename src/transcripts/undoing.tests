@@ -214,3 +214,52 @@ test "an undo that's saved but not confirmed lists nothing, even after a restart
     )
   })
 }
+
+test "a separation withdraws each merge that would join the two, and leaves the rest" {
+  input = """
+    relatives ann
+    ann: add a Ada
+    ann: add b Ada
+    ann: add c Ada
+    ann: add a Adelaide
+    ann: merge a b
+    ann: merge b c
+    ann: merge c a
+    ann: set c name ""
+    ann: separate a c
+    ann: separate b c
+    ann: separate a a
+    ann: show
+    ann: log
+    """
+  stdout = """
+    ann#1 add ann/a Ada
+    ann#2 add ann/b Ada
+    ann#3 add ann/c Ada
+    ann's copy refuses:
+      There is already an entry ann/a.
+    ann#4 merge ann/a ann/b
+    ann#5 merge ann/b ann/c
+    ann#6 merge ann/c ann/a
+    ann#7 set ann/c name ''
+    ann#8 separate ann/a ann/c, withdrawing ann#5, ann#6
+    ann's copy refuses:
+      ann/b and ann/c aren't merged.
+    ann's copy refuses:
+      That names ann/a twice.
+    ann's tree, from 8 edits:
+      Ada (ann/a = ann/b)
+      Unnamed (ann/c)
+    ann's log:
+      ann#1 add ann/a Ada
+      ann#2 add ann/b Ada
+      ann#3 add ann/c Ada [name replaced by ann#7]
+      ann#4 merge ann/a ann/b
+      ann#5 merge ann/b ann/c [withdrawn by ann#8]
+      ann#6 merge ann/c ann/a [withdrawn by ann#8]
+      ann#7 set ann/c name ''
+      ann#8 separate ann/a ann/c, withdrawing ann#5, ann#6
+
+    """
+  expect_output(input, stdout)
+}
