@@ -1,7 +1,8 @@
 // The edits that one copy holds. They're kept in order of rank, so nothing here remembers the order
 // that they arrived in.
+import ./canceling { is_canceled }
 import ./edits { Change, Edit, EditId, Entry, Relative, ranks_before }
-import ./removal { is_canceled, is_gone }
+import ./removal { is_gone }
 
 pub type History { pub readonly edits: List<Edit> = [] }
   claim every later in 0..@edits.size {
@@ -244,7 +245,7 @@ pub fn History.standing(self) -> List<read Edit> {
   claim is_ranked(result)
 
   withdrawals = @withdrawals()
-  canceled = removal.cancellations(self)
+  canceled = canceling.cancellations(self)
   fates = removal.fates(self)
   var found = List<read Edit>()
   for at, item in @edits {

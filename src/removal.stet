@@ -2,8 +2,9 @@
 // link or merge may be dropped unless it closes a loop, and no value unless someone replaced it.
 part proofs/removal
 
+import ./canceling { is_canceled }
 import ./edits { Edit, EditId, Entry, ranks_before }
-import ./history { History, is_ranked, standing_in, stands }
+import ./history { History, standing_in, stands }
 import ./meaning { is_added }
 import ./tree { Tree }
 
@@ -12,10 +13,6 @@ pub type Fate =
   | waiting                // The entry hasn't arrived.
   | held_back(by: EditId)  // This is the latest edit that keeps the entry.
   | removed(by: EditId)    // This is the latest removal.
-
-pub spec fn is_canceled(all: [Edit], item: Edit) -> Bool {
-  item.change is :remove(_) and any other in all { other.cancels().has(item.id) }
-}
 
 pub spec fn has_removal(all: [Edit], entry: Entry) -> Bool {
   any item in all { item.change == :remove(entry) and not is_canceled(all, item) }
@@ -100,39 +97,6 @@ pub proof fn tied_entries_are_shown(history: History, added: Edit, entry: Entry)
   }
 }
 
-// For each removal that has been canceled, an edit that canceled it.
-pub fn cancellations(history: History) -> Map<EditId, EditId> {
-  claim every id: EditId {
-    result.has(id) == any item in history.edits { item.cancels().has(id) }
-  }
-
-  var found = Map<EditId, EditId>()
-  for at, item in history.edits {
-    for index, target in item.cancels() {
-      invariant every id: EditId {
-        found.has(id)
-          == (item.cancels()[..index].has(id)
-            or any done in history.edits[..at] { done.cancels().has(id) })
-      }
-
-      found[target] = item.id
-    }
-  }
-
-  found
-}
-
-// The removals that one edit cancels, in order of rank.
-pub fn canceled_by(history: History, made: Edit) -> List<Edit> {
-  claim is_ranked(result)
-  claim every item: Edit {
-    result.has(item) == (history.edits.has(item) and is_canceled([made], item))
-  }
-
-  if made.cancels().is_empty() { return [] }
-  history.edits.filter(item => item.change is :remove(_) and made.cancels().has(item.id))
-}
-
 // The removals that haven't been canceled, of the entries that pass the test.
 pub fn of_entries(history: History, is_wanted: fn(Str) -> Bool) -> List<Edit> {
   claim every item: Edit {
@@ -145,7 +109,7 @@ pub fn of_entries(history: History, is_wanted: fn(Str) -> Bool) -> List<Edit> {
 
   all = history.edits.filter(item => item.change is :remove(entry) and is_wanted(entry))
   if all.is_empty() { return [] }
-  canceled = cancellations(history)
+  canceled = canceling.cancellations(history)
   all.filter(item => not canceled.has(item.id))
 }
 
@@ -163,7 +127,7 @@ pub fn fates(history: History) -> Map<Entry, Fate> {
   if entries.is_empty() { return Map() }
 
   withdrawals = history.withdrawals()
-  canceled = cancellations(history)
+  canceled = canceling.cancellations(history)
   var found = Map<Entry, Fate>()
   gathered = edits_about(history, entries)
   for entry, own in gathered {
@@ -212,8 +176,14 @@ pub fn is_removed(history: History, entry: Str) -> Bool {
 
   if of_entries(history, named => named == entry).is_empty() { return false }
   own = history.edits.filter(item => item.change.subjects().has(entry))
-  proof own_edits_suffice(history.edits, entry, own, history.withdrawals(), cancellations(history))
-  fate_of(own, history.withdrawals(), cancellations(history)) is :removed(_)
+  proof own_edits_suffice(
+    history.edits,
+    entry,
+    own,
+    history.withdrawals(),
+    canceling.cancellations(history),
+  )
+  fate_of(own, history.withdrawals(), canceling.cancellations(history)) is :removed(_)
 }
 
 // `about` has the edits that are about one entry, in order of rank, and one of them removes it.

@@ -1,5 +1,6 @@
 // Puts a tree, a history, a new edit and a refusal into words. Each result is a list of lines.
 import shlex
+import ./canceling
 import ./disputes
 import ./edits { Edit, EditId, Entry, name_field }
 import ./history { History }
@@ -141,7 +142,7 @@ pub fn log_lines(history: History) -> List<Text> {
     }
   }
 
-  for target, undo in removal.cancellations(history) { remarks[target] = "canceled by {undo}" }
+  for target, undo in canceling.cancellations(history) { remarks[target] = "canceled by {undo}" }
   for target, undo in history.withdrawals() { remarks[target] = "withdrawn by {undo}" }
   for id in shown.waiting { remarks[id] = "waiting for an entry to arrive" }
   for aside in shown.set_aside {
@@ -167,7 +168,10 @@ pub fn confirmation_lines(history: History, made: Edit) -> List<Text> {
     }
   }
 
-  for item in removal.canceled_by(history, made) { effects.push("Now canceled: {edit_text(item)}") }
+  for item in canceling.canceled_by(history, made) {
+    effects.push("Now canceled: {edit_text(item)}")
+  }
+
   [edit_text(made)] + indented(effects)
 }
 

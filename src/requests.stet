@@ -1,6 +1,7 @@
 // Turns what a relative asks for into an edit, going by what their own copy holds.
 part proofs/requests
 
+import ./canceling { are_canceled_by, is_canceled, keeps }
 import ./disputes { is_disputed }
 import ./edits { Change, Edit, EditId, Entry, Relative, Seen, ranks_before }
 import ./history { History, is_spared, standing_in, stands }
@@ -64,30 +65,6 @@ spec fn can_separate(held: [Edit], first: Entry, second: Entry) -> Bool {
     and is_added(held, first)
     and is_added(held, second)
     and are_joined(standing_in(held), first, second)
-}
-
-// Whether these are the ids of just those removals that aren't yet canceled, of the entries that
-// the change keeps.
-spec fn are_canceled_by(held: [Edit], ids: [EditId], change: Change) -> Bool {
-  every id: EditId {
-    ids.has(id) == any item in held {
-      item.id == id
-        and item.change is :remove(entry)
-        and keeps(held, change, entry)
-        and not removal.is_canceled(held, item)
-    }
-  }
-}
-
-spec fn keeps(held: [Edit], change: Change, entry: Entry) -> Bool {
-  match change {
-    :set(named, _, _) => entry == named
-    :separate(first, second, _) => entry == first or entry == second
-    :unlink(_, _, links) => any item in held {
-      links.has(item.id) and item.change is :link(a, b) and (a == entry or b == entry)
-    }
-    else => false
-  }
 }
 
 // Whether the edit is a link that `unlink parent child` means. Each entry stands for its whole
@@ -200,7 +177,8 @@ pub fn edit_for(history: History, author: Relative, request: Request) -> Edit {
 
   var made = history.next_edit(author, change_for(history, author, request, had))
   made.is_choice = request is :choose(_, _, _)
-  made.replaces = with_removals(values.seen(history, had), removals_to_cancel(history, made.change))
+  made.replaces =
+    with_removals(values.seen(history, had), canceling.removals_to_cancel(history, made.change))
 
   if may_close_loop(history, made) {
     var trial = history
@@ -272,7 +250,7 @@ pub proof fn removal_replaces_what_author_had(
 pub proof fn remove_takes_entry(before: History, after: History, made: Edit, entry: Entry) {
   require edit_for(before, made.id.author, :remove(entry)) returns answer and answer == made
   require after.edits == before.edits + [made]
-  require not removal.is_canceled(before.edits, made)
+  require not is_canceled(before.edits, made)
   claim if Tree.of(after) returns shown { not shown.person_of.has(entry) }
 
   prove made.change == :remove(entry) and after.edits.has(made)
@@ -320,12 +298,12 @@ pub proof fn cancellations_are_listed(
 ) {
   require edit_for(before, made.id.author, request) returns answer and answer == made
   require after.edits == before.edits + [made]
-  claim if removal.canceled_by(after, made) returns listed {
+  claim if canceling.canceled_by(after, made) returns listed {
     every item: Edit {
       listed.has(item)
         == (before.edits.has(item)
-          and removal.is_canceled(after.edits, item)
-          and not removal.is_canceled(before.edits, item))
+          and is_canceled(after.edits, item)
+          and not is_canceled(before.edits, item))
     }
   }
 }
@@ -562,27 +540,6 @@ fn links_between(history: History, parent: Entry, child: Entry) -> List<EditId> 
 
     if is_match { item.id } else { none }
   })
-}
-
-// A removal that a link or a merge holds back would otherwise take its entry once that's withdrawn.
-// A set is how a family calls one off.
-fn removals_to_cancel(history: History, change: Change) -> List<EditId> {
-  claim are_canceled_by(history.edits, result, change)
-
-  found = match change {
-    :set(named, _, _) => removal.of_entries(history, entry => entry == named)
-    :separate(first, second, _) =>
-      removal.of_entries(history, entry => entry == first or entry == second)
-    :unlink(_, _, ids) => {
-      links = history.edits.filter(item => ids.has(item.id))
-      removal.of_entries(history, entry => {
-        links.any(item => item.change is :link(a, b) and (a == entry or b == entry))
-      })
-    }
-    :add(_, _) | :link(_, _) | :merge(_, _) | :remove(_) => []
-  }
-
-  found.map(item => item.id)
 }
 
 fn with_removals(seen: Frozen<Seen>?, removals: List<EditId>) -> Frozen<Seen>? {
