@@ -139,11 +139,7 @@ fn change_for(history: History, author: Relative, request: Request, had: [Value]
   match request {
     :add(tag, name) => {
       entry = entry_name(author, tag)
-      if has_entry(history, entry) {
-        check_known(history, [entry])
-        fail Refusal.entry_exists(entry)
-      }
-
+      check_unused(history, entry)
       :add(entry, name)
     }
     :set(entry, field, value) => {
@@ -206,6 +202,15 @@ pub fn check_known(history: History, entries: [Str]) {
     if not has_entry(history, entry) { fail Refusal.unknown_entry(entry) }
     if removal.is_removed(history, entry) { fail Refusal.removed_entry(entry) }
   }
+}
+
+// A removed entry's tag stays taken, but it would be confusing to be told that the entry exists.
+fn check_unused(history: History, entry: Str) {
+  claim succeeds == not is_added(history.edits, entry)
+
+  if not has_entry(history, entry) { return }
+  if removal.is_removed(history, entry) { fail Refusal.removed_entry(entry) }
+  fail Refusal.entry_exists(entry)
 }
 
 // Whether a link or a merge names the entry, even one that's set aside or waiting.
