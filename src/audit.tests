@@ -1,4 +1,4 @@
-import ./edits { Change, Seen }
+import ./edits { Change, Overrides }
 import ./faults { FaultyCopies }
 import ./samples { after, combined, four_people, id }
 
@@ -98,7 +98,7 @@ test "the audit notices a set that replaces a value that its author didn't have 
   // Bo lacks the value if it's on a, and lacks the merge if it's on b.
   if entry == "b" { by_bo.add(by_ann.edits[4]) }
   var greedy = by_bo.next_edit("bo", :set("a", "born", "1902"))
-  greedy.replaces = Frozen.of(Seen { entries: [entry], others: [id("ann", 1)] })
+  greedy.overrides = Frozen.of(Overrides { entries: [entry], others: [id("ann", 1)] })
   by_bo.add(greedy)
   audit.observe("bo", by_bo)
   expect audit.observe("ann", combined(by_ann, by_bo)) fails Violation {

@@ -12,7 +12,8 @@ import ./values { Value, are_ranked, are_values_of, is_given }
 pub data Dispute { field: Text, open: List<Detail> }
 
 spec fn replaces(later: Value, value: Value) -> Bool {
-  ranks_before(value.source, later.source) and later.source.has_seen(value.entry, value.source.id)
+  ranks_before(value.source, later.source)
+    and later.source.replaces_value(value.entry, value.source.id)
 }
 
 // Whether `later` is a set of the same detail that replaces the value, and the two are on one
@@ -163,7 +164,8 @@ fn last_to_replace(value: Value, given: [Value]) -> Value? {
   }
 
   given.last_where(later => {
-    ranks_before(value.source, later.source) and later.source.has_seen(value.entry, value.source.id)
+    ranks_before(value.source, later.source)
+      and later.source.replaces_value(value.entry, value.source.id)
   })
 }
 
@@ -281,7 +283,7 @@ pub fn disputed(given: [Value]) -> List<Value> {
     }
 
     // A set ranks after all that its author had.
-    if not given[at + 1..].any(later => later.source.has_seen(value.entry, value.source.id)) {
+    if not given[at + 1..].any(later => later.source.replaces_value(value.entry, value.source.id)) {
       open.push(value)
     }
   }

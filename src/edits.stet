@@ -68,17 +68,22 @@ pub fn Change.assignment(self) -> Assignment? {
   }
 }
 
-// The values of a detail that a set's author had for that person, or all that a removal's author
-// had for that entry. Listing them all would make each correction longer than the last, so most are
-// given by `up_to`. It also has the removals that an edit cancels.
-pub data Seen {
-  entries: List<Entry> = [],    // The values were on these entries.
-  up_to: List<EditId> = [],     // The author had each of these edits, and all with lower numbers.
-  others: List<EditId> = [],    // The values that `up_to` leaves out.
-  removals: List<EditId> = [],  // Read these by `Edit.cancels`.
+// An edit can override earlier ones that its author had, in two ways that have nothing else in
+// common: it replaces values, and it cancels removals. Read them by `Edit.replaces_value` and
+// `Edit.cancels`. They're saved as one flat record, which has to keep its size, since
+// `crash saving` keeps a share of a save's bytes.
+pub data Overrides {
+  // The values that a set or a removal replaces. Listing them all would make each correction longer
+  // than the last, so most are given by `up_to`.
+  entries: List<Entry> = [],  // The values were on these entries.
+  up_to: List<EditId> = [],   // The author had each of these edits, and all with lower numbers.
+  others: List<EditId> = [],  // The values that `up_to` leaves out.
+
+  // The removals that a set, an unlink or a separation cancels.
+  removals: List<EditId> = [],
 }
 
-pub fn Seen.has(self, entry: Str, id: EditId) -> Bool {
+pub fn Overrides.has_value(self, entry: Str, id: EditId) -> Bool {
   (@up_to.any(last => last.author == id.author and id.serial <= last.serial) or @others.has(id))
     and @entries.any(each => each == entry)
 }
@@ -87,28 +92,33 @@ pub data Edit {
   id: EditId,
   time: Int,  // A Lamport clock: it's above the time of every edit that the author held.
   change: Change,
-  replaces: Frozen<Seen>? = none,  // This is none if it replaces and cancels nothing.
+  overrides: Frozen<Overrides>? = none,  // This is none if it replaces and cancels nothing.
   is_choice: Bool = false,  // A `choose` makes a set, which differs only in how it's printed.
 }
 
-pub Edit is Bytes
+pub Edit is Bytes { overrides as "replaces" }
 
 // Whether this edit replaces the value that another gave to an entry. Ask a set only about values
 // of its own detail.
-pub fn Edit.has_seen(self, entry: Str, id: EditId) -> Bool {
-  @replaces is some(seen) and seen.has(entry, id)
+pub fn Edit.replaces_value(self, entry: Str, id: EditId) -> Bool {
+  @overrides is some(record) and record.has_value(entry, id)
 }
 
 // The removals that the edit cancels. It lists them, so that it can't cancel one that its author
 // hadn't seen.
 pub fn Edit.cancels(self) -> [EditId] {
-  seen = @replaces else return []
+  record = @overrides else return []
   match @change {
-    // A separation that was saved before there was `removals` lists them in `others`.
-    :separate(_, _, _) if seen.removals.is_empty() => seen.others
-    :separate(_, _, _) | :unlink(_, _, _) | :set(_, _, _) => seen.removals
+    :set(_, _, _) | :unlink(_, _, _) => record.removals
+    :separate(_, _, _) => record.removals_of_separation()
     :add(_, _) | :link(_, _) | :merge(_, _) | :remove(_) => []
   }
+}
+
+// Old journals are from when only separations canceled removals, and they list those in `others`.
+// A separation replaces no values, so it has no other use for that field.
+fn Overrides.removals_of_separation(self) -> [EditId] {
+  if @removals.is_empty() { @others } else { @removals }
 }
 
 // Orders all edits in the same way on every copy, with no need for real clocks.

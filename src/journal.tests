@@ -1,4 +1,5 @@
 import codec
+import ./requests { edit_for }
 import ./samples { concurrently, four_people, id }
 
 test "edits read back as they were saved" (first: List<Edit>, second: List<Edit>) {
@@ -25,6 +26,14 @@ test "a whole record that can't be read is reported, and not skipped" {
   expect decode(good + [0, 0, 0, 1, 255] + good) fails Damaged { offset: good.size }
 }
 
+// `crash saving` keeps a share of a save's bytes, so their number decides what a script prints.
+test "an edit that replaces a value and cancels a removal is saved in just these bytes" {
+  made = edit_for(concurrently([:remove("a")], [:link("a", "b")]), "bo", :set("a", "name", "Ada"))
+  expect codec.hex(encode([made]))
+    == "00000048855724d85d2073e89ad8c60082b4162cf50242626fc324c14161446e616d654341646184abc857ea"
+      + "abedcdf160a102b4162cf501446772616e614161a102b4162cf50143616e6e06"
+}
+
 test "a journal from before there were disputes still opens, and its sets replace nothing" {
   saved = codec.from_hex(
     "0000001983d85d2073d8c682b4162cf50143616e6ec24d294161414101"
@@ -44,7 +53,7 @@ test "a journal from before there were removals still opens" {
   expect decode(saved).edits is [item]
     and item.change == :set("a", "born", "2")
     and item.is_choice
-    and item.has_seen("a", id("ann", 2))
+    and item.replaces_value("a", id("ann", 2))
 }
 
 test "in a journal from when only separations canceled removals, only they do" {

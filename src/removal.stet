@@ -30,7 +30,7 @@ pub spec fn has_tie(all: [Edit], entry: Entry) -> Bool {
 // Whether the edit's value is replaced by a removal of its entry, or by a set on that entry.
 pub spec fn is_superseded(all: [Edit], item: Edit, entry: Entry, field: Text) -> Bool {
   any later in all {
-    ranks_before(item, later) and later.has_seen(entry, item.id) and match later.change {
+    ranks_before(item, later) and later.replaces_value(entry, item.id) and match later.change {
       :remove(named) => named == entry and not is_canceled(all, later)
       :set(named, which, _) => named == entry and which == field
       else => false
@@ -210,5 +210,5 @@ fn replaces(later: Edit, item: Edit) -> Bool {
   item.change.assignment() is some(given)
     and (later.change is :remove(_) or later.change is :set(_, field, _) and field == given.field)
     and ranks_before(item, later)
-    and later.has_seen(given.entry, item.id)
+    and later.replaces_value(given.entry, item.id)
 }

@@ -109,7 +109,7 @@ pub proof fn set_replaces_what_author_had(
       and edit_for(history, author, request) returns made
       and Tree.of(history) returns shown
       and shown.person_of.get(entry) is some(person) {
-    made.has_seen(value.entry, value.source.id)
+    made.replaces_value(value.entry, value.source.id)
       == (history.edits.has(value.source) and shown.person_of.get(value.entry) == person)
   }
 }
@@ -142,7 +142,7 @@ pub proof fn removal_replaces_what_author_had(
 
   require gives(value.source, value.entry, field, value.text)
   claim if edit_for(history, author, :remove(entry)) returns made {
-    made.has_seen(value.entry, value.source.id)
+    made.replaces_value(value.entry, value.source.id)
       == (history.edits.has(value.source) and value.entry == entry)
   }
 }

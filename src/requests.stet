@@ -4,9 +4,10 @@ part request_claims, proofs/requests
 
 import ./canceling { are_canceled_by, is_canceled, keeps }
 import ./disputes { is_disputed }
-import ./edits { Change, Edit, EditId, Entry, Relative, Seen, ranks_before }
+import ./edits { Change, Edit, EditId, Entry, Relative, ranks_before }
 import ./history { History, is_spared, standing_in, stands }
 import ./meaning { are_joined, gives, has_unique_ids, is_added, parts, without }
+import ./overrides
 import ./removal { has_tie, is_gone, is_present }
 import ./separation
 import ./shortcut { may_close_loop }
@@ -79,12 +80,7 @@ pub fn edit_for(history: History, author: Relative, request: Request) -> Edit {
     are_canceled_by(history.edits, result.cancels(), result.change)
   }
 
-  had = match request {
-    :set(entry, field, _) | :choose(entry, field, _) => values.of_person(history, entry, field)
-    :remove(entry) => values.of_entry(history, entry)
-    else => []
-  }
-
+  had = values_to_replace(history, request)
   proof {
     if request is :choose(entry, field, _)
         and Tree.of(history) returns shown
@@ -96,8 +92,7 @@ pub fn edit_for(history: History, author: Relative, request: Request) -> Edit {
 
   var made = history.next_edit(author, change_for(history, author, request, had))
   made.is_choice = request is :choose(_, _, _)
-  made.replaces =
-    with_removals(values.seen(history, had), canceling.removals_to_cancel(history, made.change))
+  made.overrides = overrides.of(history, made.change, had)
 
   if may_close_loop(history, made) {
     var trial = history
@@ -108,6 +103,16 @@ pub fn edit_for(history: History, author: Relative, request: Request) -> Edit {
   }
 
   made
+}
+
+// A set or a choice replaces the values that this copy has for that detail of that person, and a
+// removal all that it has for that entry.
+pub fn values_to_replace(history: History, request: Request) -> List<Value> {
+  match request {
+    :set(entry, field, _) | :choose(entry, field, _) => values.of_person(history, entry, field)
+    :remove(entry) => values.of_entry(history, entry)
+    :add(_, _) | :link(_, _) | :unlink(_, _) | :merge(_, _) | :separate(_, _) => []
+  }
 }
 
 // `had` has the values that the request would replace.
@@ -258,11 +263,4 @@ fn links_between(history: History, parent: Entry, child: Entry) -> List<EditId> 
 
     if is_match { item.id } else { none }
   })
-}
-
-fn with_removals(seen: Frozen<Seen>?, removals: List<EditId>) -> Frozen<Seen>? {
-  if removals.is_empty() { return seen }
-  Frozen.of(
-    if seen is some(record) { Seen { ..record.value, removals } } else { Seen { removals } }
-  )
 }

@@ -1,7 +1,8 @@
 // Helpers for writing a history by hand.
 import ./edits { Change, Edit, EditId }
 import ./history { History }
-import ./values
+import ./overrides
+import ./requests { Request }
 
 pub fn id(author: Str, serial: Int) -> EditId { EditId { author, serial } }
 
@@ -11,23 +12,30 @@ pub fn history_of(items: [Edit]) -> History {
   history
 }
 
-// The history after the author has made these changes.
+// The history after the author has made these changes. Each replaces and cancels what a real edit
+// would, but none is refused, so a test can write edits that loop, or that wait for an entry.
 pub fn after(before: History, author: Str, changes: [Change]) -> History {
   var history = before
   for change in changes {
     var made = history.next_edit(author, change)
-    if change is :set(entry, field, _) {
-      made.replaces = values.seen(history, values.of_person(history, entry, field))
-    }
-
-    if change is :remove(entry) {
-      made.replaces = values.seen(history, values.of_entry(history, entry))
-    }
-
+    made.overrides =
+      overrides.of(history, change, requests.values_to_replace(history, request_for(change)))
     history.add(made)
   }
 
   history
+}
+
+fn request_for(change: Change) -> Request {
+  match change {
+    :add(entry, name) => :add(entry, name)
+    :set(entry, field, value) => :set(entry, field, value)
+    :link(parent, child) => :link(parent, child)
+    :merge(first, second) => :merge(first, second)
+    :unlink(parent, child, _) => :unlink(parent, child)
+    :separate(first, second, _) => :separate(first, second)
+    :remove(entry) => :remove(entry)
+  }
 }
 
 pub fn combined(a: History, b: History) -> History {

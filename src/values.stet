@@ -1,11 +1,10 @@
-// The values that one person has been given for one detail, and what a new set records of them.
+// The values that one person has been given for one detail.
 part proofs/values
 
-import ./edits { Edit, EditId, Entry, Seen, Serial, ranks_before }
+import ./edits { Edit, Entry, ranks_before }
 import ./history { History, standing_in }
 import ./meaning { accounts_for, are_joined, gives }
 import ./shortcut { cuts_no_merge, has_sure_merges }
-import ./sync
 import ./tree { Tree }
 
 // What an add or a set gives to an entry.
@@ -104,40 +103,4 @@ fn given_to(history: History, field: Str, is_member: fn(Str) -> Bool) -> List<Va
   }
 
   found
-}
-
-// A summary takes a slow look at every edit, so this many values are just listed.
-const few_values = 3
-
-// What a set or a removal records, if it's made on this copy and replaces these values.
-pub fn seen(history: History, had: [Value]) -> Frozen<Seen>? {
-  claim every value in had {
-    result is some(record) and record.has(value.entry, value.source.id)
-  }
-
-  claim if result is some(record) and every value in had { history.edits.has(value.source) } {
-    every entry: Entry {
-      every id: EditId {
-        if record.has(entry, id) {
-          (any value in had { value.entry == entry })
-            and any held in history.edits { held.id == id }
-        }
-      }
-    }
-  }
-
-  if had.is_empty() { return none }
-
-  summary = if had.size > few_values { sync.summarize(history) } else { sync.Summary() }
-  var record = Seen {
-    entries: Set.of(had.map(value => value.entry)).map(each => Text(each)),
-    up_to: summary.filter_map((author, count) => EditId { author, serial: try Serial.of(count) }),
-  }
-
-  for value in had {
-    id = value.source.id
-    if id.serial > (summary.get(id.author) else 0) { record.others.push(id) }
-  }
-
-  Frozen.of(record)
 }

@@ -14,7 +14,7 @@ test "a set replaces the values that its author had for that person, and no othe
   all_edits = tangled.everything.edits
   for item in all_edits {
     for given in all_edits.filter_map(other => given_by(other)) {
-      expect (given_by(item)?.field == given.field and item.has_seen(given.entry, given.id))
+      expect (given_by(item)?.field == given.field and item.replaces_value(given.entry, given.id))
         == replacements.has((item.id, given.id))
     }
   }

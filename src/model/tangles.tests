@@ -101,9 +101,11 @@ test "the generated quarrels have choices, and sets that were made with a value 
   made =
     List.filled_by(30, seed => tangle(seed, any_quarrel)).flat_map(each => each.everything.edits)
   expect made.any(item => item.is_choice)
-  expect made.any(item => item.replaces is some(seen) and seen.entries.size > 1)
+  expect made.any(item => item.overrides is some(record) and record.entries.size > 1)
   expect made.any(
-    item => item.replaces is some(seen) and not seen.others.is_empty() and not seen.up_to.is_empty()
+    item => item.overrides is some(record)
+      and not record.others.is_empty()
+      and not record.up_to.is_empty()
   )
 }
 
