@@ -14,6 +14,19 @@ pub fn indented(lines: [Text]) -> List<Text> { lines.map(line => "  {line}") }
 // The people, and then each edit that's set aside, held back or waiting, with the reason.
 pub fn tree_lines(history: History) -> List<Text> {
   shown = Tree.of(history)
+  by_id = edits_by_id(history)
+  var lines = people_lines(history, shown)
+  lines.append(set_aside_lines(history, shown, by_id))
+  lines.append(held_back_lines(history, by_id))
+  lines.append(shown.waiting.map(id => "Waiting for an entry to arrive: {edit_text(by_id[id])}"))
+  lines
+}
+
+fn edits_by_id(history: History) -> Map<EditId, Edit> {
+  Map.of(history.edits, item => (item.id, item))
+}
+
+fn people_lines(history: History, shown: Tree) -> List<Text> {
   var children = List.filled(shown.people.size, List<Size>())
   for child, person in shown.people {
     for parent in person.parents { children[parent].push(child) }
@@ -38,23 +51,28 @@ pub fn tree_lines(history: History) -> List<Text> {
     for child in children[at] { lines.push("  child: {title(shown.people[child])}") }
   }
 
-  by_id = Map.of(history.edits, item => (item.id, item))
+  lines
+}
+
+fn set_aside_lines(history: History, shown: Tree, by_id: Map<EditId, Edit>) -> List<Text> {
   labels = entry_labels(history)
+  var lines = List<Text>()
   for aside in shown.set_aside {
     lines.push("Set aside: {edit_text(by_id[aside.id])}")
     lines.append(indented(loop_lines(labels, aside.ring)))
   }
 
+  lines
+}
+
+fn held_back_lines(history: History, by_id: Map<EditId, Edit>) -> List<Text> {
   fates = removal.fates(history)
+  var lines = List<Text>()
   for item in removal.of_entries(history, _ => true) {
     if item.change is :remove(entry) and fates[entry] is :held_back(keeper) {
       lines.push("Held back: {edit_text(item)}")
       lines.push("  It would take away {edit_text(by_id[keeper])}")
     }
-  }
-
-  for id in shown.waiting {
-    lines.push("Waiting for an entry to arrive: {edit_text(by_id[id])}")
   }
 
   lines
@@ -99,7 +117,7 @@ pub fn dispute_lines(history: History, only: Entry?) -> List<Text> {
   if only is some(entry) { requests.check_known(history, [entry]) }
 
   shown = Tree.of(history)
-  by_id = Map.of(history.edits, item => (item.id, item))
+  by_id = edits_by_id(history)
   var lines = List<Text>()
   for at, of_person in disputes.of_people(history, shown) {
     if only is some(entry) and shown.person_of[entry] != at { continue }
