@@ -1,13 +1,14 @@
 // Puts a tree, a history, a new edit and a refusal into words. Each result is a list of lines.
 import shlex
-import ./canceling
 import ./disputes
 import ./edits { Edit, EditId, Entry, name_field }
 import ./history { History }
+import ./remarks { Remarks }
 import ./removal
 import ./requests { Refusal }
 import ./tree { Fact, Person, Tree }
 import ./undo
+import ./canceling
 
 pub fn indented(lines: [Text]) -> List<Text> { lines.map(line => "  {line}") }
 
@@ -132,48 +133,14 @@ pub fn dispute_lines(history: History, only: Entry?) -> List<Text> {
 
 // Every edit in order of rank, with what became of any that has no effect.
 pub fn log_lines(history: History) -> List<Text> {
-  shown = Tree.of(history)
-  var remarks = Map<EditId, Text>()
-  replacements = disputes.replacements(history, shown)
+  found = Remarks.of(history)
+  var lines = List<Text>()
   for at, item in history.edits {
-    if item.change.assignment() is some(given) and replacements[at] is some(latest) {
-      remarks[item.id] = "{given.field} replaced by {latest}"
-    }
+    text = edit_text(item)
+    lines.push(if found.on(at, item) is some(remark) { "{text} [{remark}]" } else { text })
   }
 
-  for at, of_person in disputes.of_people(history, shown) {
-    for dispute in of_person {
-      winner = shown.people[at].details[dispute.field]
-      for detail in dispute.open.filter(each => each.value != winner.value) {
-        remarks[detail.source] = "{dispute.field} disputed by {winner.source}"
-      }
-    }
-  }
-
-  fates = removal.fates(history)
-  for item in history.edits {
-    if item.change.assignment() is some(given)
-        and fates.get(given.entry) is some(:removed(latest)) {
-      remarks[item.id] = "removed by {latest}"
-    } else if item.change is :remove(entry) and fates.get(entry) is some(:held_back(keeper)) {
-      remarks[item.id] = "held back by {keeper}"
-    }
-  }
-
-  for target, undo in canceling.cancellations(history) { remarks[target] = "canceled by {undo}" }
-  for target, undo in history.withdrawals() { remarks[target] = "withdrawn by {undo}" }
-  for id in shown.waiting { remarks[id] = "waiting for an entry to arrive" }
-  for aside in shown.set_aside {
-    remarks[aside.id] = "set aside: it would close a loop with {aside.ring[1..].map(fact => fact.source.text()).join(", ")}"
-  }
-
-  history.edits.map(item => {
-    if remarks.get(item.id) is some(remark) {
-      "{edit_text(item)} [{remark}]"
-    } else {
-      edit_text(item)
-    }
-  })
+  lines
 }
 
 // `history` is that of the copy that has just made the edit.
