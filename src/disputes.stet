@@ -2,9 +2,10 @@
 part proofs/disputes
 
 import ./edits { Edit, EditId, Entry, ranks_before }
-import ./history { History, is_ranked, standing_in }
+import ./history { History, is_ranked }
 import ./meaning { gives, last_given }
 import ./removal
+import ./standing { standing_in }
 import ./tree { Detail, Tree }
 import ./values { Value, are_ranked, are_values_of, is_given }
 

@@ -4,6 +4,7 @@ import ./disputes
 import ./edits { Edit, EditId, Entry }
 import ./history { History }
 import ./removal { Fate }
+import ./standing
 import ./tree { Fact, Tree }
 
 // All that could be said of one history's edits.
@@ -22,7 +23,7 @@ pub fn Remarks.of(history: History) -> Remarks {
   Remarks {
     loops: Map.of(shown.set_aside, aside => (aside.id, aside.ring)),
     waiting: Set.of(shown.waiting),
-    withdrawn_by: history.withdrawals(),
+    withdrawn_by: standing.withdrawals(history),
     canceled_by: canceling.cancellations(history),
     fates: removal.fates(history),
     disputed_by: winners(history, shown),

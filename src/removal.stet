@@ -4,8 +4,9 @@ part proofs/removal
 
 import ./canceling { is_canceled }
 import ./edits { Edit, EditId, Entry, ranks_before }
-import ./history { History, standing_in, stands }
+import ./history { History }
 import ./meaning { is_added }
+import ./standing { standing_in, stands }
 import ./tree { Tree }
 
 // What has come of an entry's removals.
@@ -126,7 +127,7 @@ pub fn fates(history: History) -> Map<Entry, Fate> {
   prove every entry: Entry { entries.has(entry) == has_removal(history.edits, entry) }
   if entries.is_empty() { return Map() }
 
-  withdrawals = history.withdrawals()
+  withdrawals = standing.withdrawals(history)
   canceled = canceling.cancellations(history)
   var found = Map<Entry, Fate>()
   gathered = edits_about(history, entries)
@@ -180,10 +181,10 @@ pub fn is_removed(history: History, entry: Str) -> Bool {
     history.edits,
     entry,
     own,
-    history.withdrawals(),
+    standing.withdrawals(history),
     canceling.cancellations(history),
   )
-  fate_of(own, history.withdrawals(), canceling.cancellations(history)) is :removed(_)
+  fate_of(own, standing.withdrawals(history), canceling.cancellations(history)) is :removed(_)
 }
 
 // `about` has the edits that are about one entry, in order of rank, and one of them removes it.

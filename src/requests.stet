@@ -5,12 +5,13 @@ part request_claims, proofs/requests
 import ./canceling { are_canceled_by, is_canceled, keeps }
 import ./disputes { is_disputed }
 import ./edits { Change, Edit, EditId, Entry, Relative, ranks_before }
-import ./history { History, is_spared, standing_in, stands }
+import ./history { History }
 import ./meaning { are_joined, gives, has_unique_ids, is_added, parts, without }
 import ./overrides
 import ./removal { has_tie, is_gone, is_present }
 import ./separation
 import ./shortcut { may_close_loop }
+import ./standing { is_spared, standing_in, stands }
 import ./tree { Fact, Tree }
 import ./values { Value }
 
@@ -222,7 +223,7 @@ fn check_unused(history: History, entry: Str) {
 fn is_tied(history: History, entry: Str) -> Bool {
   claim result == has_tie(history.edits, entry)
 
-  withdrawals = history.withdrawals()
+  withdrawals = standing.withdrawals(history)
   history.edits.any(item => {
     item.change is :link(a, b) | :merge(a, b)
       and (a == entry or b == entry)
@@ -253,7 +254,7 @@ fn links_between(history: History, parent: Entry, child: Entry) -> List<EditId> 
   }
 
   person_of = tree.person_numbers(history)
-  history.standing().filter_map(item => {
+  standing.of(history).filter_map(item => {
     :link(from, to) = item.change else return none
     is_match = if person_of[parent] == person_of[child] {
       from == parent and to == child

@@ -3,8 +3,9 @@ part proofs/separation
 
 import graph { UnionFind }
 import ./edits { Edit, EditId, Entry }
-import ./history { History, standing_in }
+import ./history { History }
 import ./meaning { are_joined, has_unique_ids, parts, without }
+import ./standing { standing_in }
 import ./tree { Idle }
 
 // Merges that aren't in effect count, or one could take effect and join the two again. They come
@@ -14,7 +15,7 @@ pub fn merges_between(history: History, first: Entry, second: Entry) -> List<Edi
   claim parts(standing_in(history.edits), result, first, second)
   claim if result.is_empty() { not are_joined(standing_in(history.edits), first, second) }
 
-  var merges = history.standing().filter(item => item.change is :merge(_, _))
+  var merges = standing.of(history).filter(item => item.change is :merge(_, _))
 
   // It's slow to find which are in effect, and a pair that has just one merge leaves no choice.
   own_count = merges.count(item => {

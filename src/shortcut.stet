@@ -5,9 +5,10 @@ part proofs/shortcut
 
 import graph
 import ./edits { Change, Edit, Entry, ranks_before }
-import ./history { History, is_ranked, standing_in }
+import ./history { History, is_ranked }
 import ./meaning { are_joined, has_to_wait, is_added, is_real_loop, states }
 import ./removal { is_gone }
+import ./standing { standing_in }
 import ./tree { Fact }
 
 // For each entry, its children and the entries that it's merged with.
@@ -58,7 +59,7 @@ pub fn is_one_person(history: History, group: Set<Entry>) -> Bool {
   proved require cuts_no_merge(standing_in(history.edits), group)
   claim if result { has_sure_merges(standing_in(history.edits), group) }
 
-  withdrawals = history.withdrawals()
+  withdrawals = standing.withdrawals(history)
   own = history.edits.filter(item => {
     item.change is :add(a, _) | :link(a, _) | :merge(a, _)
       and group.has(a)
@@ -134,7 +135,7 @@ fn steps_of(history: History, is_counted: fn(Edit) -> Bool) -> Steps {
     }
   }
 
-  withdrawals = history.withdrawals()
+  withdrawals = standing.withdrawals(history)
   var steps = Steps()
   for at, item in history.edits {
     invariant every done in history.edits[..at] {

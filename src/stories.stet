@@ -7,6 +7,7 @@ import ./history { History }
 import ./script
 import ./session { Session }
 import ./simulator { Simulator }
+import ./standing
 import ./values
 
 pub type RelativeCount = u32 where it >= 1
@@ -88,7 +89,7 @@ fn any_line(edit rng: random.Rng, world: Simulator, step: Size) -> Text {
 
 fn any_request(edit rng: random.Rng, held: History, step: Size) -> Text {
   var entries = List<Entry>(), undos = List<Text>()
-  for item in held.standing() {
+  for item in standing.of(held) {
     match item.change {
       :add(entry, _) => entries.push(entry)
       :link(parent, child) => undos.push("unlink {parent} {child}")

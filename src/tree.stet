@@ -3,7 +3,7 @@
 part proofs/tree
 
 import ./edits { Edit, EditId, Entry, name_field, ranks_before }
-import ./history { History, is_ranked, is_spared, standing_in }
+import ./history { History, is_ranked }
 import ./lineage {
   Bond, Kinship, Lineage, Step, cuts_no_merge, holds, is_kinship_of, nobody_is_own_ancestor,
 }
@@ -11,6 +11,7 @@ import ./meaning {
   accounts_for, are_joined, explains, has_to_wait, is_added, is_real_loop, last_given, links,
   shows_details, shows_entries, shows_links, shows_merges, states,
 }
+import ./standing { is_spared, standing_in }
 
 pub data Detail { value: Text, source: EditId }
 
@@ -45,7 +46,7 @@ pub fn Tree.of(history: History) -> Tree {
   claim shows_links(result.in_effect, result.people, result.person_of)
   claim shows_details(standing, result.people)
 
-  build(history.standing())
+  build(standing.of(history))
 }
 
 // The edits that the tree leaves out, though they haven't been withdrawn.
@@ -57,14 +58,14 @@ pub fn idle_edits(history: History) -> Idle {
     result.set_aside == shown.set_aside and result.waiting == shown.waiting
   }
 
-  Outcome { set_aside, waiting, .. } = outcome_of(history.standing())
+  Outcome { set_aside, waiting, .. } = outcome_of(standing.of(history))
   Idle { set_aside, waiting }
 }
 
 pub fn person_numbers(history: History) -> Map<Entry, Size> {
   claim if Tree.of(history) returns shown { result == shown.person_of }
 
-  outcome = outcome_of(history.standing())
+  outcome = outcome_of(standing.of(history))
   group_entries(outcome.entries, outcome.graph.kinship()).0
 }
 
@@ -92,7 +93,7 @@ pub proof fn separation_undoes_merges(separated: History, never_merged: History,
     identical(after, before)
   }
 
-  history.withdrawn_edits_leave_no_trace(separated.edits, never_merged.edits, separation)
+  standing.withdrawn_edits_leave_no_trace(separated.edits, never_merged.edits, separation)
 }
 
 fn build(ranked: [read Edit]) -> Tree {

@@ -2,10 +2,11 @@
 part proofs/undo
 
 import ./edits { Edit, EditId, Entry }
-import ./history { History, is_ranked, standing_in }
+import ./history { History, is_ranked }
 import ./meaning { accounts_for, has_to_wait, has_unique_ids, is_added }
 import ./removal { has_tie }
 import ./requests { Request, edit_for }
+import ./standing { standing_in }
 import ./tree { Tree }
 
 // A link or a merge that went from set aside to in effect, or the other way.
@@ -53,7 +54,7 @@ pub fn reversals(before: History, after: History) -> List<Reversal> {
 
   was_aside = set_aside_ids(before)
   is_aside = set_aside_ids(after)
-  changed = after.standing().filter(item => was_aside.has(item.id) != is_aside.has(item.id))
+  changed = standing.of(after).filter(item => was_aside.has(item.id) != is_aside.has(item.id))
   found = changed.map(item => Reversal { item, is_now_set_aside: is_aside.has(item.id) })
   prove every reversal: Reversal {
     found.has(reversal)

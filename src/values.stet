@@ -2,9 +2,10 @@
 part proofs/values
 
 import ./edits { Edit, Entry, ranks_before }
-import ./history { History, standing_in }
+import ./history { History }
 import ./meaning { accounts_for, are_joined, gives }
 import ./shortcut { cuts_no_merge, has_sure_merges }
+import ./standing { standing_in }
 import ./tree { Tree }
 
 // What an add or a set gives to an entry.

@@ -5,6 +5,7 @@ import ../edits { Edit, EditId }
 import ../history { History }
 import ../report
 import ../requests { Request, edit_for }
+import ../standing
 import ../tree { Tree }
 import ./model { Pairs, Tangle }
 
@@ -94,7 +95,7 @@ test "the generated histories have loops, withdrawals and edits that wait" {
   histories = [1, 2, 3, 4, 5, 6].flat_map(seed => tangle(seed, any_request).histories())
   expect histories.count(history => not Tree.of(history).set_aside.is_empty()) >= 5
   expect histories.count(history => not Tree.of(history).waiting.is_empty()) >= 1
-  expect histories.count(history => not history.withdrawals().is_empty()) >= 5
+  expect histories.count(history => not standing.withdrawals(history).is_empty()) >= 5
 }
 
 test "the generated quarrels have choices, and sets that were made with a value missing" {
