@@ -66,30 +66,47 @@ pub spec fn is_replay(held: [Edit], added: [Edit]) -> Bool {
   }
 }
 
-// `added` is what it has been given so far.
-pub fn History.add_all(edit self, items: [Edit], added: ProofOnly<List<Edit>>) {
-  proved require is_replay(@edits, added)
-  claim is_replay(@edits, added + items)
+// The history of a copy that was given these edits, which may have repeats.
+pub fn History.replay(items: [Edit]) -> History {
+  claim is_replay(result.edits, items)
+
+  var history = History()
+  history.merge_in(history.unseen(items))
+  history
+}
+
+// Whether these edits are all different, and it holds none of them.
+pub spec fn History.lacks_all(self, items: [Edit]) -> Bool {
+  has_no_ties(items) and every item in items { not @has(item) }
+}
+
+// Adds edits that it lacks, such as those that `unseen` returns. `added` is what it has been given
+// so far.
+pub fn History.add_unseen(edit self, take fresh: List<Edit>, added: ProofOnly<List<Edit>>) {
+  proved require is_replay(@edits, added), @lacks_all(fresh)
+  claim is_replay(@edits, added + old fresh)
   claim every held in old @edits { @edits.has(held) }
-  claim if items is [item] and every held in old @edits { ranks_before(held, item) } {
+  claim if old fresh is [item] and every held in old @edits { ranks_before(held, item) } {
     @edits == old @edits + [item]
   }
 
-  if items is [item] {
+  // On a slow network, edits arrive singly and late. Inserting one just shifts those that rank
+  // after it, which is much quicker than sorting them all again.
+  if fresh is [item] {
     proof one_more_comes_first(added, item)
     @add(item)
     return
   }
 
-  fresh = @unseen(items)
   spec held = @edits
+  spec items = fresh
   @merge_in(fresh)
   proof replay_goes_on(held, added, items, @edits)
 }
 
 // Inserting each in turn would move all that rank after it, again and again.
 fn History.merge_in(edit self, take fresh: List<Edit>) {
-  proved require has_no_ties(fresh) and every item in fresh { not @has(item) }
+  proved require @lacks_all(fresh)
   claim every item: Edit {
     @edits.has(item) == ((old @edits).has(item) or (old fresh).has(item))
   }

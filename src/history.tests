@@ -23,6 +23,7 @@ test "adding edits together is the same as adding each in turn" (held: List<u8>,
   // Some of these have the same rank and differ, so it matters that the first to arrive is kept.
   items = (held + more).map(n => Edit { ..sample("r{n % 3}", 1, n % 7), change: :remove("{n}") })
   var history = history_of(items[..held.size])
-  history.add_all(items[held.size..], proof_only(items[..held.size]))
+  history.add_unseen(history.unseen(items[held.size..]), proof_only(items[..held.size]))
   expect history == history_of(items)
+  expect History.replay(items) == history_of(items)
 }

@@ -49,11 +49,9 @@ pub fn Node.start(name: Relative, peers: [Relative]) -> Node {
   // Later records would be unreadable if they came after half of one.
   Storage.truncate(found.intact_size)
   proof journal.truncating_keeps_records(loaded)
-  var history = History()
-  history.add_all(found.edits, proof_only([]))
   Node {
     name,
-    history,
+    history: History.replay(found.edits),
     peers: copy peers,
     saved: proof_only(loaded[..found.intact_size]),
     saved_edits: proof_only(found.edits),
@@ -125,16 +123,18 @@ pub fn Node.receive(edit self, from: Relative, message: Message) {
 }
 
 // A running node's history only grows here, so it never shows or sends an edit that isn't saved.
-fn Node.keep(edit self, items: [Edit]) {
-  claim before History.add(_, _) { was_saved(items) }
-  claim before History.add_all(_, _, _) { was_saved(items) }
+fn Node.keep(edit self, take items: List<Edit>) {
+  proved require @history.lacks_all(items)
+  claim before History.add(_, _) { was_saved(old items) }
+  claim before History.add_unseen(_, _, _) { was_saved(old items) }
 
   records = journal.encode(items)
   Storage.append(records)
-  @history.add_all(items, @saved_edits)
+  spec kept = items
+  @history.add_unseen(items, @saved_edits)
   proof journal.appending_adds_records(@saved, records)
   @saved = proof_only(@saved + records)
-  @saved_edits = proof_only(@saved_edits + items)
+  @saved_edits = proof_only(@saved_edits + kept)
 }
 
 fn Node.send(self, to: Relative, take message: Message) {
