@@ -1,4 +1,5 @@
 // Runs a node for each relative, each with its own disk, on one simulated network.
+import ./batching
 import ./disk { Percent }
 import ./edits { Edit, Relative }
 import ./history { History }
@@ -63,26 +64,15 @@ pub fn Simulator.ask(edit self, relative: Str, request: Request) -> Edit {
 // Delivers the messages that are due, and then gives each running node its tick. Returns the
 // relatives whose power failed meanwhile.
 pub fn Simulator.tick(edit self) -> List<Relative> {
+  var due = @network.advance()
+
+  // What a crash keeps depends on what was being saved, so such a node gets its edits as they came.
+  batching.gather(edit due, to => not @machines[to].will_crash_in_save())
+
   var crashed = List<Relative>()
-
-  // A node takes in many edits at once far faster than one by one, so each receiver's are gathered
-  // until it has a summary to answer. One that's about to crash gets them singly, and loses the
-  // rest.
-  var gathered = Map<Relative, Envelope>()
-  due = @network.advance()
   for envelope in take due {
-    // An earlier message of this tick may have crashed the receiver.
-    is_running = @history(envelope.to) is not none
-    if not @network.hand_over(envelope, is_running) { continue }
-    if envelope.message is :edits(_) and not @machines[envelope.to].will_crash_in_save() {
-      gather(edit gathered, envelope)
-    } else {
-      if gathered.swap_remove(envelope.to) is some(earlier) { @deliver(earlier, edit crashed) }
-      @deliver(envelope, edit crashed)
-    }
+    @deliver(envelope) catch PowerCut(_) { crashed.push(envelope.to) }
   }
-
-  for _, envelope in gathered { @deliver(envelope, edit crashed) }
 
   with Wire = edit @network {
     for _, edit each in @machines { each.tick() }
@@ -91,20 +81,11 @@ pub fn Simulator.tick(edit self) -> List<Relative> {
   crashed
 }
 
-// A node doesn't look at who sent it edits, so they can all go in the first one's envelope.
-fn gather(edit gathered: Map<Relative, Envelope>, take envelope: Envelope) {
-  edit first = gathered.get(envelope.to) else {
-    to = copy envelope.to
-    gathered[to] = envelope
-    return
-  }
-
-  if edit first.message is :edits(items) and envelope.message is :edits(more) { items.extend(more) }
-}
-
-fn Simulator.deliver(edit self, envelope: Envelope, edit crashed: List<Relative>) {
-  with Wire = edit @network {
-    @machines[envelope.to].deliver(envelope) catch PowerCut(_) { crashed.push(envelope.to) }
+// The message is lost if its receiver is offline or down, even from a crash earlier in this tick.
+fn Simulator.deliver(edit self, envelope: Envelope) {
+  edit machine = @machines[envelope.to]
+  if @network.hand_over(envelope, machine.history() is not none) {
+    with Wire = edit @network { machine.deliver(envelope) }
   }
 }
 
