@@ -1,6 +1,7 @@
-// A quick way to tell that a new link or merge is harmless. Working out the tree to see would take
-// a search for every earlier link and merge, and this takes just one, or two for a merge. In the
-// same way, it can usually tell which entries are one person.
+// A quick way to tell that a new link or merge is harmless. To be sure, a request has to try the
+// edit on a copy of the history, work out which edits stand, and put every link and merge into a
+// Lineage. This just lists the steps between entries, and searches them once, or twice for a merge.
+// In the same way, it can usually tell which entries are one person.
 part proofs/shortcut
 
 import graph
