@@ -83,6 +83,12 @@ pub proof fn undo_requests_make_undos(before: History, request: Request, made: E
   if request is :unlink(parent, child) {
     requests.unlink_withdraws_named_links(before, made.id.author, parent, child)
   }
+
+  // Each id that it withdraws is that of a link or a merge, and no other edit has the same one.
+  prove has_unique_ids(before.edits + [made])
+  prove every id in made.change.withdraws() {
+    any item in before.edits { item.id == id and item.change is :link(_, _) | :merge(_, _) }
+  }
 }
 
 fn set_aside_ids(history: History) -> Set<EditId> {
