@@ -91,7 +91,7 @@ pub fn History.add_unseen(edit self, take fresh: List<Edit>, added: ProofOnly<Li
   }
 
   // On a slow network, edits arrive singly and late. Inserting one just shifts those that rank
-  // after it, which is much quicker than sorting them all again.
+  // after it, which is quicker than sorting them all again.
   if fresh is [item] {
     proof one_more_comes_first(added, item)
     @add(item)
