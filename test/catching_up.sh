@@ -1,6 +1,7 @@
 #!/bin/bash
 # Tests that a large family can catch up in a reasonable time.
 set -eu
+. "$(dirname "$0")/helpers.sh"
 
 # Forty relatives each enter 100 people with six details.
 family() {
@@ -18,29 +19,23 @@ family() {
 }
 
 # Settling after each relative takes over 20 times as long as entering alone, and catching up
-# shouldn't take longer. The two are compared so that the machine's speed drops out.
+# shouldn't take longer.
 family > entered
-TIMEFORMAT=%3U
-entering=$({ time "$PROGRAM" run entered > out; } 2>&1 | tr -d .,)
-limit=$((10#$entering * 20 / 1000 + 1))
+limit=$(limit_from entered 20 1000)
+limit=$(whole_seconds $limit)
 
-code=0
+# Takes a script that ends with `status`.
 expect_caught_up() {
-  if (ulimit -t $limit; { cat "$1"; echo status; } | "$PROGRAM" run > out); then
-    test "$(grep -c 'online, 31,960 edits' out)" = 40
-  else
-    echo "$1: didn't finish in $limit seconds"
-    code=1
-  fi
+  expect_within $limit $1
+  test "$(grep -c 'online, 31,960 edits' out)" = 40
 }
 
-{ cat entered; echo settle; } > apart
+{ cat entered; printf '%s\n' settle status; } > apart
 expect_caught_up apart
 
 # However edits reach a copy out of order, it's as quick: in answers to summaries, or from its disk.
-{ sed '1a network loss=100' entered; echo "network loss=0"; echo settle; } > asked_for
+{ sed '1a network loss=100' entered; printf '%s\n' "network loss=0" settle status; } > asked_for
 expect_caught_up asked_for
 
-{ cat apart; seq 0 19 | sed 's/.*/r&: restart/'; } > restarted
+{ cat entered; echo settle; seq 0 19 | sed 's/.*/r&: restart/'; echo status; } > restarted
 expect_caught_up restarted
-exit $code
