@@ -1,26 +1,63 @@
 # Offline family tree merger
 
-Relatives each edit their own copy of a fictional family tree offline, and exchange edits later.
-This has the rules that each copy follows, and a simulator that runs them while messages are lost,
-delayed and repeated, and nodes crash and restart from what they saved.
+Several relatives each keep a copy of a fictional family tree. They edit their copies offline, and
+exchange the edits later. This program has the rules that each copy follows, so that the copies agree
+and nobody becomes their own ancestor. It runs the copies in a simulator, where messages are lost,
+delayed and repeated, and a copy can crash and restart from what it saved. The disks are simulated too,
+so nothing is kept between runs.
 
-    stet build                                  # writes tmp/main
-    tmp/main run examples/loop.txt              # two harmless merges close a loop together
-    tmp/main run examples/duplicate.txt         # a merge, and a separation
-    tmp/main invent --seed 7 | tmp/main run --seed 7    # make up a script, and run it
-    tmp/main check --runs 500 --relatives 4     # check the rules on many such scripts
+## Running it
+You write a script that says what the relatives do, and the program prints what comes of it. This one
+is in examples/parents.txt:
 
-Part of what the first one prints:
+    relatives ann bo
+    ann: add ada "Ada Reed"
+    ann: add tom "Tom Reed"
+    settle
 
-    Set aside: bo#4 merge bo/jack ann/john
-      It would make Jack Reed (bo/jack) their own ancestor:
-        Jack Reed (bo/jack) is the same person as John Reed (ann/john), by this edit
-        John Reed (ann/john) is a parent of Will Reed (ann/will), by ann#3
-        Will Reed (ann/will) is the same person as William Reed (bo/william), by ann#4
-        William Reed (bo/william) is a parent of Jack Reed (bo/jack), by bo#3
+    # While they're apart, each takes a different one for the parent.
+    bo: offline
+    ann: link ada tom
+    bo: link ann/tom ann/ada
+    bo: online
+    settle
+    bo: show
 
-It exits with 1 for a mistake in a script, 2 for a wrong option or an unreadable file, and 3 if
-`check` finds a broken rule. The same script and `--seed` always give the same run.
+Build the program, which writes tmp/main, and then run the script:
+
+    stet build
+    tmp/main run examples/parents.txt
+
+It prints each edit as it's made, and then Bo's tree. Together the two links would close a loop, so every
+copy sets the same one aside, and says why:
+
+    ann#1 add ann/ada 'Ada Reed'
+    ann#2 add ann/tom 'Tom Reed'
+    Settled after 1 tick: ann, bo.
+    ann#3 link ann/ada ann/tom
+    bo#1 link ann/tom ann/ada
+    Settled after 2 ticks: ann, bo.
+    bo's tree, from 4 edits:
+      Ada Reed (ann/ada)
+        child: Tom Reed (ann/tom)
+      Tom Reed (ann/tom)
+        parent: Ada Reed (ann/ada)
+      Set aside: bo#1 link ann/tom ann/ada
+        It would make Tom Reed (ann/tom) their own ancestor:
+          Tom Reed (ann/tom) is a parent of Ada Reed (ann/ada), by this edit
+          Ada Reed (ann/ada) is a parent of Tom Reed (ann/tom), by ann#3
+
+There are two longer scripts to try. In examples/loop.txt two harmless merges close a loop together, and
+in examples/duplicate.txt two entries are merged and then separated.
+
+The program can also make up scripts. The first command below makes one up and runs it, and the second
+checks the rules on 500 of them. The same script and `--seed` always give the same run.
+
+    tmp/main invent --seed 7 | tmp/main run --seed 7
+    tmp/main check --runs 500 --relatives 4
+
+It exits with 1 for a mistake in a script, with 2 for a wrong option or an unreadable file, and with 3 if
+`check` finds a broken rule.
 
 ## Scripts
 `run` reads a file, or standard input. Words are quoted as in a shell, and `#` begins a comment.
@@ -108,98 +145,110 @@ one of his links. The confirmation ends with those removals, and `log` marks the
 - **Catching up.** A new edit is sent to every peer once. On each tick, a copy also tells one peer,
   in turn, how many edits it has from each author, and the peer sends the rest.
 
-src/node.stet is where a copy's rules begin, and src/simulator.stet is the world around them.
-
 ## What's proved
-The numbers are those of the rules in NOTES.md. src/meaning.stet defines the words that the claims on
-a tree use, and src/removal.stet defines when an entry is gone. The proofs share these limits:
-- They cover the calls that return, so none rules out a panic.
+`stet prove` proves what's listed here for every input, within three limits:
+- The proofs cover the calls that return, so none rules out a panic.
 - They stop at the edits, trees and lists that a copy works out. Reading a script, printing, and which
   reason a refusal gives are only tested.
-- Parts of 3, 4, 7, 8, 9, 12 and 14 suppose that a copy's edits are well formed: no two have the same number,
-  only links and merges are withdrawn, and no removal is canceled before it's made. That this holds
-  for edits from peers is only tested.
+- Parts of those that are marked † suppose that a copy's edits are well formed: no two have the same
+  number, only links and merges are withdrawn, and no removal is canceled before it's made. That this
+  holds for edits from peers is only tested.
 
-Within those limits:
+An *entry* is what one `add` makes, and a *person* is one entry, or several that are merged. An unlink or
+a separation *withdraws* links or merges. An entry is *gone* once its removal has taken effect.
 
-1. Copies that hold the same edits have the same tree, with the same edits set aside for the same
-   reasons, whatever order the edits arrived in.
-2. In any tree, made from any edits, nobody is their own ancestor.
-3. A link or a merge that hasn't been withdrawn is in effect, waits for an entry that hasn't arrived, or
-   is set aside. One that's set aside comes with a real loop, made of itself and earlier edits that are
-   in effect.
+### The tree
+- **Copies agree.** Copies that hold the same edits have the same tree, whatever order the edits arrived
+  in. They set aside the same edits for the same reasons, and have the same disputes in the same order.
+- **Nobody is their own ancestor,** in any tree, made from any edits.
+- **Only a loop sets an edit aside.**† A link or a merge that hasn't been withdrawn is in effect, waits for
+  an entry that hasn't arrived, or is set aside. One that's set aside comes with a real loop, made of
+  itself and earlier edits that are in effect.
+- **The tree shows what the edits say.**† It has every entry that was added and isn't gone. Its people and
+  their parents are just what the merges and links in effect make them, and each detail has the last value
+  that was given to any of that person's entries. No entry is gone while a link or a merge that hasn't been
+  withdrawn names it.
 
-   The tree has every entry that was added and isn't gone. Its people and their parents are just what
-   the merges and links in effect make them, and each detail has the last value that was given to any
-   of that person's entries. No entry is gone while a link or a merge that hasn't been withdrawn names it.
-4. `separate` is never refused for two different entries that the copy has and that merges join. It
-   withdraws only the merges that it has to, and cancels just the removals of those two entries that
-   the copy had. Its author then sees both entries, as different people. On any copy that has the
-   separation and all that its author had, the tree is as if those merges and removals had never been made.
+### Crashes and catching up
+- **A confirmed edit is saved.** A copy doesn't confirm or send a new edit until it has saved it. In the
+  simulator, no crash, cut-off save or restart loses an edit that a copy has held or confirmed, and the copy
+  never confirms another with the same number. That's proved of the simulated disk, which loses only the
+  end of a save.
+- **A peer sends what's missing.** A copy never tells a peer that it has an edit that it lacks. The peer
+  answers with every edit it has that the copy lacks, and the copy keeps each one that reaches it, unless
+  its save is cut off. That every copy gets every edit in the end is only tested.
 
-   That isn't always the tree from before the merge. A link that was unlinked meanwhile stays so, and an
-   edit that the merge had blocked can come back and set a link aside. A merge that the author hadn't seen
-   can still join the two again, and a removal that they hadn't seen can still take one away.
-5. A copy doesn't confirm or send a new edit until it has saved it. In the simulator, no crash, cut-off
-   save or restart loses an edit that a copy has held or confirmed, and the copy never confirms another
-   with the same number. That's proved of the simulated disk, which loses only the end of a save.
-6. A copy never tells a peer that it has an edit that it lacks. The peer answers with every edit it
-   has that the copy lacks, and the copy keeps each one that reaches it, unless its save is cut off.
-   That every copy gets every edit in the end is only tested.
-7. `unlink` withdraws just the remaining links from any entry of the parent to any entry of the child.
-   If the two are one person, it withdraws just those that name exactly those entries, in that order.
-   If the tree has both entries, it's refused just when there's no such link. `unlink a b` never
-   withdraws a `link b a` of two different entries.
-8. The list of what an `unlink` or a `separate` changed has just the edits that went from set aside to
-   in effect, or the other way. Each is there once, marked the right way and in order of rank. That it's
-   made from the right copy's edits, and only once the undo is confirmed, is only tested.
-9. Once its entry has arrived, each value is shown, or is listed in a dispute, or is replaced by a later
-   edit on the same person. If its entry is gone, a removal of that entry or a later set on it replaces it.
-   A `set` or a `choose` replaces just the values of that detail that its author's copy had for that person.
-   A dispute lists all the values of its detail that nothing replaces, and there's one just when those
-   differ. Which order disputes and their values come in is only tested.
-10. Copies that hold the same edits have the same disputes in the same order, whatever order the edits
-    arrived in. By 5, a restart loses none of those edits.
-11. `choose` only gives an entry a value that it already had for that detail. If the tree has the entry
-    that you name, it's refused just when the value isn't a disputed one. If several of the disputed
-    values are that same text, it takes the entry of the latest.
-12. On any copy, a removal makes no difference to which other entries are in the tree. It replaces just
-    the values that its author's copy had for that entry, and the entry is then gone from that copy. It
-    may not stay gone: an edit that the author hadn't seen can hold the removal back or cancel it.
-    That everyone else keeps the same details, disputes and links is only tested.
-13. `remove` is refused just when the copy lacks the entry, the entry is gone, or a link or a merge that
-    hasn't been withdrawn names it.
-14. The edit that any request but `remove` makes leaves every entry in its author's tree.
-15. A new edit cancels just the removals that its author's copy had, and that weren't yet canceled, of
-    the entries that "Canceling" gives above. A link or a merge cancels none. The list of them has just
-    the removals that are canceled now and weren't before, in order of rank. That the confirmation
-    prints that list, and prints it last, is only tested.
-16. For each value, the edit that's found to replace it is the latest `set` or `choose` on the same person
-    that does, and none is found if none does. Which remark `log` then prints is only tested.
+### Separating and unlinking
+- **A separation undoes the merges.**† `separate` is never refused for two different entries that the copy
+  has and that merges join. It withdraws only the merges that it has to, and cancels just the removals of
+  those two entries that the copy had. Its author then sees both entries, as different people. On any copy
+  that has the separation and all that its author had, the tree is as if those merges and removals had
+  never been made.
 
-`set` is refused just when the copy lacks the entry, the entry is gone, or the detail's name is empty,
-`parent` or `child`.
+  That isn't always the tree from before the merge. A link that was unlinked meanwhile stays so, and an
+  edit that the merge had blocked can come back and set a link aside. A merge that the author hadn't seen
+  can still join the two again, and a removal that they hadn't seen can still take one away.
+- **An unlink takes just the links that it names.**† It withdraws the remaining links from any entry of the
+  parent to any entry of the child. If the two are one person, it withdraws just those that name exactly
+  those entries, in that order. If the tree has both entries, it's refused just when there's no such link.
+  `unlink a b` never withdraws a `link b a` of two different entries.
+- **The list of what either one changed is right.**† It has just the edits that went from set aside to in
+  effect, or the other way. Each is there once, marked the right way and in order of rank. That it's made
+  from the right copy's edits, and only once the edit is confirmed, is only tested.
+
+### Details and disputes
+- **No value is hidden.**† Once its entry has arrived, each value is shown, or is listed in a dispute, or is
+  replaced by a later edit on the same person. If its entry is gone, a removal of that entry or a later set
+  on it replaces it. A `set` or a `choose` replaces just the values of that detail that its author's copy
+  had for that person. A dispute lists all the values of its detail that nothing replaces, and there's one
+  just when those differ. Which order disputes and their values come in is only tested.
+- **A choice moves no value.** `choose` only gives an entry a value that it already had for that detail. If
+  the tree has the entry that you name, it's refused just when the value isn't a disputed one. If several
+  of the disputed values are that same text, it takes the entry of the latest.
+- **A set is refused for just three reasons.** They are that the copy lacks the entry, that the entry is
+  gone, and that the detail's name is empty, `parent` or `child`.
+- **The right edit is found to replace a value.** It's the latest `set` or `choose` on the same person that
+  does, and none is found if none does. Which remark `log` then prints is only tested.
+
+### Removing
+- **A removal takes just its own entry.**† On any copy, it makes no difference to which other entries are in
+  the tree. It replaces just the values that its author's copy had for that entry, and the entry is then
+  gone from that copy. It may not stay gone, since an edit that the author hadn't seen can hold the removal
+  back or cancel it. That everyone else keeps the same details, disputes and links is only tested.
+- **No other request takes an entry.**† The edit that any request but `remove` makes leaves every entry in
+  its author's tree.
+- **A removal is refused for just three reasons.** They are that the copy lacks the entry, that the entry is
+  gone, and that a link or a merge that hasn't been withdrawn names it.
+- **An edit cancels the right removals.** They are just those that its author's copy had, and that weren't
+  yet canceled, of the entries that "Canceling" gives above. A link or a merge cancels none. The list of them
+  has just the removals that are canceled now and weren't before, in order of rank. That the confirmation
+  prints that list, and prints it last, is only tested.
 
 ## What's only tested
-- The order of rank, and reading which edits an edit withdraws or cancels. The proofs take both from
-  the code.
-- That a journal from before there were disputes, or removals, still opens, and that an `unlink`, a `set`
-  or a `choose` that was saved before those could cancel removals cancels none.
-- Which of several merges in a chain `separate` prefers, and that `add`, `link` and `merge` are
-  refused only when they should be. Refusing a loop, `unlink`, what an undo prints, disputes, `choose`,
-  `remove` and the tree itself are compared with a plain model of the rules, on random histories. The
-  quick test that clears a harmless link or merge is proved never to clear one that closes a loop.
-- That a copy takes its peers in turn, and that every copy catches up once the network is mended.
-- That two relatives never share an edit's number, which rests on each node having its own name.
-- That the simulator hands each request and message to the right copy, and that the copy saves the
-  very edit that was worked out for the request, with what it replaces or cancels.
-- Scripts, `settle`, the simulated network and all that's printed, including that `show` leaves out
-  erased details.
+`stet test --scripts` runs the tests. Besides the gaps that are named above, these rest on tests alone:
+- The proofs take the order of rank from the code, and also which edits an edit withdraws or cancels.
+- A journal, which is the file of edits that a copy saves, still opens if an older version wrote it, and
+  its edits replace and cancel no more than they did then.
+- `separate` prefers the right one of several merges in a chain, and `add`, `link` and `merge` are refused
+  only when they should be. The quick test that clears a harmless link or merge is proved never to clear
+  one that closes a loop.
+- A copy takes its peers in turn, and every copy catches up once the network is mended.
+- Two relatives never share an edit's number, which rests on each copy having its own name.
+- The simulator hands each request and message to the right copy, and the copy saves the very edit that
+  was worked out for the request, with what it replaces or cancels.
+- Scripts, `settle` and the simulated network work as this page says, and so does all that's printed. For
+  example, `show` leaves out erased details.
 
-`check` looks at rules 1 to 6, 9 and 10 as it runs, and judges each tree with code of its own
-(src/inspection.stet). No real copy breaks a rule, so its tests give it ones that do. `invent` makes no
-removals, so `check` doesn't try them.
+The tests also compare the program with a plain model of the rules, on random histories. That covers the
+tree, refusing a loop, `unlink`, what an unlink or a separation prints, disputes, `choose` and `remove`.
 
+`check` watches the copies as each script runs. It looks for copies that disagree, someone who is their own
+ancestor, an edit that's set aside without a loop, a separation that doesn't give both entries back, a lost
+edit, a number that's used twice, a hidden value and a copy that doesn't catch up. It judges each tree with
+code of its own. No real copy breaks a rule, so its tests give it ones that do. `invent` makes no removals,
+so `check` doesn't try them.
+
+## How large a tree can be
 Each request looks through all of a copy's edits, so a script's time grows with the square of its
 length. One that enters 3,000 people takes under a second, 10,000 about ten seconds, and 30,000
 about two minutes. A `set` or a `choose` on a merged person takes about as long as two merges.
@@ -210,4 +259,16 @@ might be set aside or waiting. Separating two merged copies of 1,500 takes about
 twenty if they have six details each, or if hundreds of their merges are set aside. Forty relatives
 who entered 100 people each while apart catch up in about three seconds on a faultless network.
 
-Disks are simulated too: nothing is kept between runs.
+## Where things are
+| To find | Look in |
+|-|-|
+| The rules that one copy follows | src/node.stet, and the modules that it leads to |
+| The world around the copies | src/simulator.stet |
+| What the claims say of each request | src/requests.stet and src/request_claims.stet |
+| The words that the claims use | src/meaning.stet for a tree, and src/removal.stet for an entry that's gone |
+| The lemmas behind the claims | src/proofs/ |
+| How `check` judges a tree | src/inspection.stet |
+| Whole scripts and what they print, by subject | src/transcripts/ |
+| The plain model, and the tests that use it | src/model/ |
+| Tests of the built program, and of its speed | test/ |
+| The rules that must always hold, and the finer ones | NOTES.md |

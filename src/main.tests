@@ -43,6 +43,21 @@ test "a name can't send control codes to the terminal" {
 
 const duplicate_example: [u8] = embed "../examples/duplicate.txt"
 const loop_example: [u8] = embed "../examples/loop.txt"
+const parents_example: [u8] = embed "../examples/parents.txt"
+const readme: [u8] = embed "../README.md"
+
+// The text as README.md shows it: indented, and with a blank line on each side.
+fn as_block(text: Str) -> Text {
+  "\n\n{text.lines().map(line => if line.is_empty() { "" } else { "    {line}" }).join("\n")}\n\n"
+}
+
+test "the README shows its example whole, with all that it prints" {
+  input = parents_example.utf8() else panic("a script is UTF-8")
+  expect readme.contains(as_block(input))
+  with_tool(() => {
+    expect readme.contains(as_block(run_command("run", input: input).stdout))
+  })
+}
 
 test "the examples end the same way whatever the network does" (seed: Int) {
   files: [(Str, [u8])] = [("duplicate", duplicate_example), ("loop", loop_example)]
