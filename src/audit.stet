@@ -3,7 +3,6 @@ import ./disputes { Dispute }
 import ./edits { Edit, EditId, Relative }
 import ./history { History }
 import ./inspection
-import ./simulator { Simulator }
 import ./stories { Plot }
 import ./tree { Tree }
 

@@ -3,7 +3,7 @@ part proofs/disputes
 
 import ./edits { Edit, EditId, Entry, ranks_before }
 import ./history { History, is_ranked }
-import ./meaning { gives, last_given }
+import ./meaning { last_given }
 import ./removal
 import ./standing { standing_in }
 import ./tree { Detail, Tree }

@@ -177,14 +177,10 @@ pub fn is_removed(history: History, entry: Str) -> Bool {
 
   if of_entries(history, named => named == entry).is_empty() { return false }
   own = history.edits.filter(item => item.change.subjects().has(entry))
-  proof own_edits_suffice(
-    history.edits,
-    entry,
-    own,
-    standing.withdrawals(history),
-    canceling.cancellations(history),
-  )
-  fate_of(own, standing.withdrawals(history), canceling.cancellations(history)) is :removed(_)
+  withdrawals = standing.withdrawals(history)
+  canceled = canceling.cancellations(history)
+  proof own_edits_suffice(history.edits, entry, own, withdrawals, canceled)
+  fate_of(own, withdrawals, canceled) is :removed(_)
 }
 
 // `about` has the edits that are about one entry, in order of rank, and one of them removes it.

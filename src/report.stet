@@ -1,5 +1,6 @@
 // Puts a tree, a history, a new edit and a refusal into words. Each result is a list of lines.
 import shlex
+import ./canceling
 import ./disputes
 import ./edits { Edit, EditId, Entry, name_field }
 import ./history { History }
@@ -8,7 +9,6 @@ import ./removal
 import ./requests { Refusal }
 import ./tree { Fact, Person, Tree }
 import ./undo
-import ./canceling
 
 pub fn indented(lines: [Text]) -> List<Text> { lines.map(line => "  {line}") }
 

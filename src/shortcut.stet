@@ -5,9 +5,9 @@
 part proofs/shortcut
 
 import graph
-import ./edits { Change, Edit, Entry, ranks_before }
+import ./edits { Edit, Entry, ranks_before }
 import ./history { History, is_ranked }
-import ./meaning { are_joined, has_to_wait, is_added, is_real_loop, states }
+import ./meaning { are_joined, has_to_wait, is_added, is_real_loop }
 import ./removal { is_gone }
 import ./standing { standing_in }
 import ./tree { Fact }

@@ -2,13 +2,13 @@
 // depends on nothing else.
 part proofs/tree
 
-import ./edits { Edit, EditId, Entry, name_field, ranks_before }
+import ./edits { Edit, EditId, Entry, name_field }
 import ./history { History, is_ranked }
 import ./lineage {
   Bond, Kinship, Lineage, Step, cuts_no_merge, holds, is_kinship_of, nobody_is_own_ancestor,
 }
 import ./meaning {
-  accounts_for, are_joined, explains, has_to_wait, is_added, is_real_loop, last_given, links,
+  accounts_for, are_joined, explains, has_to_wait, is_added, is_real_loop, last_given,
   shows_details, shows_entries, shows_links, shows_merges, states,
 }
 import ./standing { is_spared, standing_in }

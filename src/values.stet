@@ -3,7 +3,7 @@ part proofs/values
 
 import ./edits { Edit, Entry, ranks_before }
 import ./history { History }
-import ./meaning { accounts_for, are_joined, gives }
+import ./meaning { are_joined, gives }
 import ./shortcut { cuts_no_merge, has_sure_merges }
 import ./standing { standing_in }
 import ./tree { Tree }
