@@ -229,9 +229,9 @@ a separation *withdraws* links or merges. An entry is *gone* once its removal ha
 - The proofs take the order of rank from the code, and also which edits an edit withdraws or cancels.
 - A journal, which is the file of edits that a copy saves, still opens if an older version wrote it, and
   its edits replace and cancel no more than they did then.
-- `separate` prefers the right one of several merges in a chain, and `add`, `link` and `merge` are refused
-  only when they should be. The quick test that clears a harmless link or merge is proved never to clear
-  one that closes a loop.
+- Where merges form a chain, the tests say which of them `separate` prefers to withdraw.
+- `add`, `link` and `merge` are refused only when they should be. The quick test that clears a harmless
+  link or merge is proved never to clear one that closes a loop.
 - A copy takes its peers in turn, and every copy catches up once the network is mended.
 - Two relatives never share an edit's number, which rests on each copy having its own name.
 - The simulator hands each request and message to the right copy, and the copy saves the very edit that
