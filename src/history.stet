@@ -93,7 +93,6 @@ pub fn History.add_unseen(edit self, take fresh: List<Edit>, added: ProofOnly<Li
   // On a slow network, edits arrive singly and late. Inserting one just shifts those that rank
   // after it, which is quicker than sorting them all again.
   if fresh is [item] {
-    proof one_more_comes_first(added, item)
     @add(item)
     return
   }
@@ -145,7 +144,6 @@ pub fn History.unseen(self, items: [Edit]) -> List<Edit> {
 
     invariant has_no_ties(found)
 
-    prove items[..done] + [item] == items[..done + 1]
     if ranks.add((item.id, item.time)) and not @has(item) { found.push(item) }
   }
 

@@ -154,7 +154,6 @@ pub proof fn remove_takes_entry(before: History, after: History, made: Edit, ent
   require not is_canceled(before.edits, made)
   claim if Tree.of(after) returns shown { not shown.person_of.has(entry) }
 
-  prove made.change == :remove(entry) and after.edits.has(made)
   prove is_gone(after.edits, entry)
 }
 

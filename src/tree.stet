@@ -180,6 +180,7 @@ fn outcome_of(ranked: [read Edit]) -> Outcome {
       }
     }
 
+    // An edit waits only if it names an entry that the copy lacks.
     invariant every id in waiting {
       any done in ranked { done.id == id and has_to_wait(ranked, done) }
     }

@@ -36,11 +36,3 @@ proof fn replay_goes_on(held: [Edit], added: [Edit], items: [Edit], now: [Edit])
         or comes_first(items, item) and not any other in added { is_same_rank(other, item) })
   }
 }
-
-proof fn one_more_comes_first(items: [Edit], next: Edit) {
-  claim every item: Edit {
-    comes_first(items + [next], item)
-      == (comes_first(items, item)
-        or item == next and every other in items { not is_same_rank(other, next) })
-  }
-}

@@ -95,8 +95,6 @@ proof fn entry_stays(before: [Edit], after: [Edit], made: Edit, entry: Entry) {
   require are_canceled_by(before, made.cancels(), made.change), is_added(standing_in(before), entry)
   claim is_added(standing_in(after), entry)
 
-  prove not is_gone(before, entry)
-
   // Its removals are canceled, or a link or a merge still names it, or a value still keeps it.
   if keeps(before, made.change, entry) {
     prove not removal.has_removal(after, entry)
