@@ -1,4 +1,4 @@
-# What the scripts that time the program share. They read this file with `.`, and it isn't a test.
+# What the scripts on the program's speed share. They read this file with `.`, and it isn't a test.
 
 # Prints the commands by which a relative enters equal generations, oldest first:
 # RELATIVE NAME GENERATIONS PEOPLE_IN_EACH SHAPE. Person 7 has the tag p7, and is called NAME7.
@@ -23,6 +23,23 @@ generations() {
         print who ": link p" (above + parent(i % width, 1)) " p" i
       }
     }'
+}
+
+# Prints a script in which r0, r1 and so on each enter their own people, with six details each:
+# RELATIVES PEOPLE_EACH [COMMAND]. The command comes after each relative's turn.
+family() {
+  awk -v relatives="$1" -v people="$2" -v command="${3:-}" 'BEGIN {
+    printf "relatives"; for (r = 0; r < relatives; r++) printf " r" r; print ""
+    split("born died home job birthplace burial", detail)
+    for (r = 0; r < relatives; r++) {
+      for (i = 0; i < people; i++) {
+        print "r" r ": add p" i " Person" i
+        for (d = 1; d <= 6; d++) print "r" r ": set p" i " " detail[d] " " i
+        if (i) print "r" r ": link p" i " p" int((i - 1) / 2)
+      }
+      if (command) print command
+    }
+  }'
 }
 
 # Prints a request of Ann's for each number, which & stands for: REQUEST FIRST [STEP] LAST.
@@ -69,5 +86,5 @@ expect_within() {
 
 # Checks that each request in the script that was just run made an edit: SCRIPT.
 expect_no_refusal() {
-  test "$(grep -c '^[a-z]*#' out)" = "$(grep : "$1" | grep -vc show)"
+  test "$(grep -c '^[a-z0-9]*#' out)" = "$(grep : "$1" | grep -vc show)"
 }

@@ -3,24 +3,9 @@
 set -eu
 . "$(dirname "$0")/helpers.sh"
 
-# Forty relatives each enter 100 people with six details.
-family() {
-  awk 'BEGIN {
-    printf "relatives"; for (r = 0; r < 40; r++) printf " r" r; print ""
-    split("born died home job birthplace burial", detail)
-    for (r = 0; r < 40; r++) {
-      for (i = 0; i < 100; i++) {
-        print "r" r ": add p" i " Person" i
-        for (d = 1; d <= 6; d++) print "r" r ": set p" i " " detail[d] " " i
-        if (i) print "r" r ": link p" i " p" int((i - 1) / 2)
-      }
-    }
-  }'
-}
-
 # Settling after each relative takes over 20 times as long as entering alone, and catching up
 # shouldn't take longer.
-family > entered
+family 40 100 > entered
 limit=$(limit_from entered 20 1000)
 limit=$(whole_seconds $limit)
 
