@@ -37,3 +37,11 @@ expect_visits_within() {
 # that they catch up on are scattered.
 family 10 35 settle > in_turns
 expect_visits_within 3 in_turns
+
+# Repeats mustn't spread out the edits that a copy keeps.
+sed '1a network repeat=100' in_turns > with_repeats
+expect_visits_within 3 with_repeats
+
+# Nor must losses, though it takes more visits to ask for what's missing.
+sed '1a network loss=10' in_turns > with_losses
+expect_visits_within 4 with_losses
