@@ -68,14 +68,22 @@ pub fn Simulator.tick(edit self) -> List<Relative> {
 
   // What a crash keeps depends on what was being saved, so such a node gets its edits as they came.
   batching.gather(edit due, to => not @machines[to].will_crash_in_save())
-
-  var crashed = List<Relative>()
-  for envelope in take due {
-    @deliver(envelope) catch PowerCut(_) { crashed.push(envelope.to) }
-  }
+  crashed = @deliver_all(due)
 
   with Wire = edit @network {
     for _, edit each in @machines { each.tick() }
+  }
+
+  crashed
+}
+
+// Returns the relatives whose power failed. It only borrows the envelopes, so that none is freed
+// until all are delivered. Freeing one receiver's would leave gaps all over memory, which the next
+// receiver's edits would fill, and each of their requests would then be slower to read those.
+fn Simulator.deliver_all(edit self, due: [Envelope]) -> List<Relative> {
+  var crashed = List<Relative>()
+  for envelope in due {
+    @deliver(envelope) catch PowerCut(_) { crashed.push(envelope.to) }
   }
 
   crashed
