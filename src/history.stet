@@ -128,7 +128,8 @@ pub fn History.unseen(self, items: [Edit]) -> List<Edit> {
 
   claim has_no_ties(result)
 
-  var found = List<Edit>(), ranks = Set<(EditId, Int)>()
+  // It borrows the ids, since copies would leave gaps in memory between the edits that are kept.
+  var found = List<Edit>(), ranks = Set<(read EditId, Int)>()
   for done, item in items {
     invariant every rank: (EditId, Int) {
       ranks.has(rank) == any other in items[..done] { rank == (other.id, other.time) }
