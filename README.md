@@ -225,7 +225,8 @@ a separation *withdraws* links or merges. An entry is *gone* once its removal ha
   prints that list, and prints it last, is only tested.
 
 ## What's only tested
-`stet test --scripts` runs the tests. Besides the gaps that are named above, these rest on tests alone:
+`stet test --scripts` runs the tests. One of those on speed needs valgrind, and is skipped without it.
+Besides the gaps that are named above, these rest on tests alone:
 - The proofs take the order of rank from the code, and also which edits an edit withdraws or cancels.
 - A journal, which is the file of edits that a copy saves, still opens if an older version wrote it, and
   its edits replace and cancel no more than they did then.
@@ -257,7 +258,8 @@ through every link and merge, which takes a few milliseconds for 3,000 people, i
 were entered. So does a `set` or a `choose` if another entry has that detail, and a merge among them
 might be set aside or waiting. Separating two merged copies of 1,500 takes about five seconds, or
 twenty if they have six details each, or if hundreds of their merges are set aside. Forty relatives
-who entered 100 people each while apart catch up in about three seconds on a faultless network.
+who entered 100 people each while apart catch up in about two seconds on a faultless network. If
+they take turns instead, and settle after each, entering and catching up take about twenty in all.
 
 ## Where things are
 | To find | Look in |
